@@ -1,9 +1,12 @@
 // The paper is a square of cells. Positions on it are whole numbers, so that the rules about ink
 // can be proved exactly.
+import ./vector { Vector }
 
 pub const cells_across = 500
 pub const units_per_cell = 256
 const units_across = cells_across * units_per_cell
+
+pub const middle = Vector { x: F64(cells_across) / 2.0, y: F64(cells_across) / 2.0 }
 
 // The number of a row or a column.
 pub type Line = Int where 0 <= it < cells_across
@@ -12,6 +15,17 @@ pub type Coordinate = Int where 0 <= it < units_across
 // A place on the paper, in units from its top left corner. There's no way to write one that's off
 // the paper, where ink would go uncounted.
 pub data Spot { x: Coordinate, y: Coordinate }
+
+// Returns none if the position is off the paper.
+pub fn Spot.nearest(position: Vector) -> Spot? {
+  Spot { x: try to_coordinate(position.x), y: try to_coordinate(position.y) }
+}
+
+fn to_coordinate(cells: F64) -> Coordinate? {
+  Coordinate.of(try (cells * F64(units_per_cell)).round().to_int())
+}
+
+pub fn Spot.position(self) -> Vector { Vector { x: F64(@x), y: F64(@y) } / F64(units_per_cell) }
 
 // A rectangle of cells, which includes all four of its edges.
 pub data Patch { left: Line, right: Line, top: Line, bottom: Line }
