@@ -1,0 +1,21 @@
+// One tap on the needle.
+import ./needle { Needle }
+import ./vector { Vector }
+
+// How far along the needle it's tapped, from 0 at the eye to 100 at the point.
+pub type Place = Int where 0 <= it <= 100
+
+// The way that it's pushed, in degrees clockwise from the way that it points.
+pub type Angle = Int where -180 <= it <= 180
+
+pub type Strength = Int where 1 <= it <= 100
+
+pub data Flick { place: Place, angle: Angle, strength: Strength }
+
+// In cells from the needle's center, toward its point.
+pub fn offset_of(place: Place) -> F64 { F64(place - 50) * needle.length / 100.0 }
+
+// The direction of the push, on the paper.
+pub fn Flick.direction(self, on: Needle) -> Vector {
+  Vector.at_angle(needle.to_radians(on.heading + @angle * needle.degree))
+}
