@@ -1,0 +1,117 @@
+// One try at turning the needle around, from a clean sheet to a finished blot.
+import ./blot { Blot }
+import ./flick { Flick }
+import ./glide { Step }
+import ./needle { Needle, degree }
+import ./paper
+import ./sweep
+import ./vector { Vector }
+
+pub const half_turn = 180 * degree
+
+// Nobody could stop on 180° exactly. A needle that's this far past it no longer faces backward.
+pub const too_far = 190 * degree
+
+// The route is every position that the needle has taken, and after `reached`, those that it has
+// yet to take. Frames only decide when it gets to each, so they can't change what's stained.
+pub type Attempt {
+  pub readonly pins: List<Vector>,
+  pub readonly flicks: List<Flick> = [],
+  pub readonly route: List<Step>,
+  pub readonly reached: Int = 0,
+  pub readonly blot: Blot,
+  pub readonly clockwise: Int = 0,
+  pub readonly counterclockwise: Int = 0,
+  seconds_gliding: F64 = 0.0,
+}
+  claim 0 <= @reached < @route.size
+  // Ink covers the whole sweep of every move so far.
+  claim every i in 0..@reached { sweep.covers(@blot, @route[i].needle, @route[i + 1].needle) }
+  // One way less the other is exactly how far the needle has turned from where it began.
+  claim @clockwise - @counterclockwise == @route[@reached].needle.heading - @route[0].needle.heading
+  claim @clockwise >= 0 and @counterclockwise >= 0
+
+pub fn Attempt.new(pins: [Vector]) -> Attempt {
+  claim result.is_resting() and result.rotation() == 0 and result.blot.area == 0
+
+  start = Needle.at(paper.middle, 0) else panic("the paper is too small for the needle")
+  Attempt { pins, route: [Step { needle: start, time: 0.0 }], blot: Blot() }
+}
+
+// Plays the flicks one after another, each until the needle rests.
+pub fn Attempt.replay(pins: [Vector], flicks: [Flick]) -> Attempt {
+  var attempt = Attempt(pins)
+  for tap in flicks {
+    _ = attempt.flick(tap)
+    attempt.settle()
+  }
+
+  attempt
+}
+
+pub fn Attempt.needle(self) -> Needle { @route[@reached].needle }
+pub fn Attempt.is_resting(self) -> Bool { @reached == @route.size - 1 }
+
+// The net rotation, which is positive if it's clockwise.
+pub fn Attempt.rotation(self) -> Int { @clockwise - @counterclockwise }
+
+pub fn Attempt.is_complete(self) -> Bool {
+  spec turned = (@route[@route.size - 1].needle.heading - @route[0].needle.heading).abs()
+  claim result == (@reached == @route.size - 1 and 180_000 <= turned < 190_000)
+
+  // Rocking to and fro earns nothing, since all of it has to be made up on top of the half turn.
+  claim if result {
+    max(@clockwise, @counterclockwise) >= 180_000 + min(@clockwise, @counterclockwise)
+  }
+
+  @is_resting() and half_turn <= @rotation().abs() < too_far
+}
+
+pub fn Attempt.can_flick(self) -> Bool { @is_resting() and not @is_complete() }
+
+// Returns false if the needle is still moving, or the turn is over.
+pub fn Attempt.flick(edit self, tap: Flick) -> Bool {
+  claim result == (old @is_resting() and not old @is_complete())
+  claim if result { @flicks == old @flicks + [tap] } else { identical(self, old self) }
+  claim identical(@blot, old @blot) and @needle() == old @needle()
+
+  if not @can_flick() { return false }
+  @route.append(glide.path(@needle(), tap, @pins))
+  @flicks.push(tap)
+  @seconds_gliding = 0.0
+  true
+}
+
+// Lets time pass. Returns the hardest knock against a pin in that time, or 0.
+pub fn Attempt.advance(edit self, seconds: F64) -> F64 {
+  claim identical(@route, old @route) and @reached >= old @reached
+  claim @blot.area >= old @blot.area
+
+  @seconds_gliding += seconds
+  var knock = 0.0
+  while not @is_resting() and @route[@reached + 1].time <= @seconds_gliding {
+    @take_step()
+    knock = max(knock, @route[@reached].knock)
+  }
+
+  knock
+}
+
+// Goes straight to the end of the glide.
+pub fn Attempt.settle(edit self) {
+  claim @is_resting() and identical(@route, old @route)
+
+  while not @is_resting() { @take_step() }
+}
+
+fn Attempt.take_step(edit self) {
+  require not @is_resting()
+  claim identical(@route, old @route) and @reached == old @reached + 1
+  claim @blot.area >= old @blot.area
+
+  (from, to) = (@needle(), @route[@reached + 1].needle)
+  sweep.stain(edit @blot, from, to)
+  @clockwise += max(0, to.heading - from.heading)
+  @counterclockwise += max(0, from.heading - to.heading)
+  @reached += 1
+}

@@ -1,0 +1,60 @@
+// With no pins, a tap across the point turns the needle by 0.019337° times its strength squared.
+fn swing(strength: flick.Strength) -> Flick { Flick { place: 100, angle: 90, strength } }
+fn swing_back(strength: flick.Strength) -> Flick { Flick { place: 100, angle: -90, strength } }
+
+fn degrees(rotation: Int) -> Int { rotation / degree }
+
+test "a turn is complete from 180° until 190°, either way round" {
+  expect not Attempt.replay([], [swing(96)]).is_complete()   // 178.2°
+  expect Attempt.replay([], [swing(97)]).is_complete()       // 181.9°
+  expect Attempt.replay([], [swing(99)]).is_complete()       // 189.5°
+  expect not Attempt.replay([], [swing(100)]).is_complete()  // 193.4°
+  expect Attempt.replay([], [swing_back(97)]).is_complete()
+}
+
+test "passing through 180° isn't enough, but coming back to it is" {
+  var attempt = Attempt([])
+  expect attempt.flick(swing(100))
+  while not attempt.is_resting() {
+    _ = attempt.advance(0.01)
+    expect not attempt.is_complete()
+  }
+
+  expect attempt.flick(swing_back(20))
+  attempt.settle()
+  expect attempt.is_complete() and degrees(attempt.rotation()) == 185
+}
+
+test "backward rotation is subtracted" {
+  attempt = Attempt.replay([], [swing(72), swing_back(65)])
+  expect degrees(attempt.clockwise) == 100 and degrees(attempt.counterclockwise) == 81
+  expect degrees(attempt.rotation()) == 18 and not attempt.is_complete()
+}
+
+test "a turn and a half faces backward, but isn't half a turn" {
+  attempt = Attempt.replay([], [swing(100), swing(100), swing(90)])
+  expect degrees(attempt.rotation()) == 543 and not attempt.is_complete()
+}
+
+test "a swing stains two sectors, and swinging back over them is free" {
+  // 69.6° of circles whose radii are 133⅓ and 66⅔ is 13,500 cells, and the edges add a little.
+  there = Attempt.replay([], [swing(60)])
+  expect 13_500 <= there.blot.area <= 14_100
+  expect Attempt.replay([], [swing(60), swing_back(50)]).blot.area - there.blot.area < 20
+}
+
+test "a moving needle can't be flicked, and nor can one that has finished" {
+  var attempt = Attempt([])
+  expect attempt.flick(swing(97)) and not attempt.flick(swing(10))
+  attempt.settle()
+  expect not attempt.flick(swing(10)) and attempt.flicks == [swing(97)]
+}
+
+test "the frame rate makes no difference to the blot" {
+  pins = [paper.middle + Vector { x: 50.0, y: 40.0 }]
+  frame = each(0.004, 0.017, 0.3, 60.0)
+  var attempt = Attempt(pins)
+  _ = attempt.flick(swing(90))
+  while not attempt.is_resting() { _ = attempt.advance(frame) }
+  expect attempt.blot == Attempt.replay(pins, [swing(90)]).blot
+}
