@@ -1,0 +1,62 @@
+// The canvas, which is painted again whenever something on it changes.
+import browser
+import ./game
+import ./hand
+import ./outline
+import ./paint/aim
+import ./paint/marks
+import ./paint/things
+import ./paper { cells_across }
+
+// The canvas has one of its own pixels for each of the screen's.
+var pixels = cells_across
+
+live edge = outline.of(game.current.blot)
+
+fn follow_size(canvas: HTMLCanvasElement) {
+  ResizeObserver(
+    _ => @pixels =
+      (F64(canvas.client_width) * window.device_pixel_ratio).round().to_int_clamped(1, 2400)
+  ).observe(canvas)
+}
+
+fn paint(pen: CanvasRenderingContext2D) {
+  scale = F64(@pixels) / F64(cells_across)
+  pen.set_transform(scale, 0, 0, scale, 0, 0)
+  pen.clear_rect(0, 0, cells_across, cells_across)
+  pen.line_join = :round
+
+  lying = game.current.needle()
+  marks.ruling(pen)
+  marks.ink(pen, game.current, @edge)
+  for pin in game.current.pins { things.pin(pen, pin) }
+  things.steel_needle(pen, lying)
+  if hand.touched is some(place) { aim.touch(pen, lying, place) }
+  if hand.aim is some(tap) { aim.arrow(pen, lying, tap) }
+}
+
+pub view Paper() {
+  task repaint {
+    restart on @pixels, game.current, hand.touched, hand.aim
+
+    await next_draw()
+    canvas = document.element("canvas#paper")
+    paint(canvas.get_context("2d") else return)
+  }
+
+  <canvas
+    id="paper"
+    width={@pixels}
+    height={@pixels}
+    role="img"
+    aria-label="The needle on its paper"
+    class.within-reach={hand.touched is not none}
+    class.pulling={hand.is_pulling}
+    on.mount={follow_size(element)}
+    on.pointerdown={hand.press(event)}
+    on.pointermove={hand.move(event)}
+    on.pointerup={hand.release(event)}
+    on.pointercancel={hand.let_go()}
+    on.pointerleave={hand.leave()}
+  ></canvas>
+}

@@ -1,0 +1,77 @@
+// What the player is doing with the pointer.
+import ./flick { Flick, Place }
+import ./game
+import ./paper
+import ./pull { Pull }
+import ./vector { Vector }
+
+// How near the needle a press has to be, in screen pixels.
+const reach = 36.0
+
+// Only the pointer that took hold of the needle can move it or let it go.
+data Grip { pointer_id: Int, pull: Pull }
+
+var grip: Grip? = none
+var hovered: Place? = none
+
+pub live is_pulling = @grip is not none
+
+// The place on the needle that's held, or that a press would take hold of.
+pub live touched: Place? = if @grip is some(held) {
+  held.pull.place
+} else if game.current.can_flick() {
+  @hovered
+} else {
+  none
+}
+
+// The flick that's being lined up.
+pub live aim: Flick? = if @grip is some(held) {
+  held.pull.flick(game.current.needle())
+} else {
+  none
+}
+
+fn cells_per_pixel(event: PointerEvent) -> F64 { F64(paper.cells_across) / event.width }
+
+fn position(event: PointerEvent) -> Vector {
+  Vector { x: event.x, y: event.y } * cells_per_pixel(event)
+}
+
+pub fn press(event: PointerEvent) {
+  if event.button != 0 or @is_pulling or not game.current.can_flick() { return }
+  begun =
+    Pull.begin(game.current.needle(), position(event), reach * cells_per_pixel(event)) else return
+  @grip = Grip { pointer_id: event.id, pull: begun }
+}
+
+pub fn move(event: PointerEvent) {
+  if edit @grip is some(held) {
+    if held.pointer_id == event.id { held.pull.move_to(position(event)) }
+  } else {
+    @hovered =
+      pull.place_near(game.current.needle(), position(event), reach * cells_per_pixel(event))
+  }
+}
+
+pub fn release(event: PointerEvent) {
+  if @grip?.pointer_id != event.id { return }
+  if @aim is some(tap) { game.flick(tap) }
+  let_go()
+}
+
+pub fn leave() { @hovered = none }
+
+// Drops the needle without flicking it.
+pub fn let_go() {
+  @grip = none
+  @hovered = none
+}
+
+// A button that's released in another window may never be reported.
+task let_go_on_blur {
+  loop {
+    await Window.wait_for(["blur"])
+    let_go()
+  }
+}

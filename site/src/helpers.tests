@@ -1,0 +1,33 @@
+// Steps that the page tests share. Positions are in cells from the middle of the paper.
+import test_tabs { BrowserTab, css, wait }
+
+pub fn canvas() -> Text { css("canvas") }
+
+pub fn in_pixels(tab: BrowserTab, cells: F64) -> F64 {
+  (250.0 + cells) * tab.bounding_box(canvas()).width / 500.0
+}
+
+pub fn point(tab: BrowserTab, x: F64, y: F64) {
+  tab.point_at(canvas(), in_pixels(tab, x), in_pixels(tab, y))
+}
+
+// Presses on the needle and pulls back, without letting go.
+pub fn pull(tab: BrowserTab, from: (F64, F64), to: (F64, F64)) {
+  point(tab, from.0, from.1)
+  tab.pointer_down()
+  point(tab, to.0, to.1)
+}
+
+pub fn drag(tab: BrowserTab, from: (F64, F64), to: (F64, F64)) {
+  pull(tab, from, to)
+  tab.pointer_up()
+  wait(2s)
+}
+
+pub fn text_of(tab: BrowserTab, selector: Str) -> Text { tab.texts(css(selector)).join("|") }
+
+// The canvas is clear where there's only paper.
+pub fn is_inked(tab: BrowserTab, x: F64, y: F64) -> Bool {
+  color = tab.color_at(canvas(), in_pixels(tab, x), in_pixels(tab, y))
+  color.a > 200 and color.b > color.r + 50
+}

@@ -1,0 +1,39 @@
+// Paints what's on the paper itself: its ruling and its ink. All distances are in cells.
+import browser
+import ../attempt { Attempt }
+import ../paper { cells_across }
+import ./strokes { line, stroke }
+import ../vector { Vector }
+
+const ruling_gap = 25
+
+// The ink shows a streak where the needle lay at every so many steps.
+const steps_per_streak = 7
+
+pub fn ruling(pen: CanvasRenderingContext2D) {
+  side = F64(cells_across)
+  for at in ruling_gap..cells_across by ruling_gap {
+    line(pen, Vector { x: F64(at) }, Vector { x: F64(at), y: side })
+    line(pen, Vector { y: F64(at) }, Vector { x: side, y: F64(at) })
+  }
+
+  stroke(pen, "rgb(110 90 50 / 0.13)", 0.5)
+}
+
+// `edge` is the outline of the attempt's blot.
+pub fn ink(pen: CanvasRenderingContext2D, shown: Attempt, edge: Str) {
+  shape = Path2D(edge)
+  pen.fill_style = "rgb(36 62 150 / 0.86)"
+  pen.fill(shape)
+
+  for i in 0..=shown.reached by steps_per_streak {
+    lying = shown.route[i].needle
+    line(pen, lying.eye.position(), lying.point.position())
+    stroke(pen, "rgb(10 16 64 / 0.38)", 0.5)
+  }
+
+  // Ink is darkest at its edge, where it dries last.
+  pen.stroke_style = "rgb(20 30 96 / 0.85)"
+  pen.line_width = 0.7
+  pen.stroke(shape)
+}
