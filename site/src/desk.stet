@@ -2,11 +2,11 @@
 import browser
 import ./game
 import ./hand
-import ./outline
+import ./rules/outline
 import ./paint/aim
 import ./paint/marks
 import ./paint/things
-import ./paper { cells_across }
+import ./rules/paper { cells_across }
 
 // The canvas has one of its own pixels for each of the screen's.
 var pixels = cells_across

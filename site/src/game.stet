@@ -1,7 +1,7 @@
 // The attempt that's on the desk.
-import ./attempt { Attempt }
-import ./flick { Flick }
-import ./sheets { Sheet }
+import ./rules/attempt { Attempt }
+import ./rules/flick { Flick }
+import ./rules/sheets { Sheet }
 
 pub var current = Attempt(Sheet.first.pins())
 

@@ -1,9 +1,9 @@
 // What the player is doing with the pointer.
-import ./flick { Flick, Place }
+import ./rules/flick { Flick, Place }
 import ./game
-import ./paper
-import ./pull { Pull }
-import ./vector { Vector }
+import ./rules/paper
+import ./rules/pull { Pull }
+import ./rules/vector { Vector }
 
 // How near the needle a press has to be, in screen pixels.
 const reach = 36.0

@@ -1,10 +1,10 @@
 // Paints the flick that's being lined up. All distances are in cells.
 import browser
-import ../flick { Flick, Place }
-import ../needle { Needle }
+import ../rules/flick { Flick, Place }
+import ../rules/needle { Needle }
 import ./strokes { circle, face, fill, line, stroke }
-import ../pull
-import ../vector { Vector }
+import ../rules/pull
+import ../rules/vector { Vector }
 
 const red = "#cf3f22"
 

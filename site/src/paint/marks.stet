@@ -1,9 +1,9 @@
 // Paints what's on the paper itself: its ruling and its ink. All distances are in cells.
 import browser
-import ../attempt { Attempt }
-import ../paper { cells_across }
+import ../rules/attempt { Attempt }
+import ../rules/paper { cells_across }
 import ./strokes { line, stroke }
-import ../vector { Vector }
+import ../rules/vector { Vector }
 
 const ruling_gap = 25
 

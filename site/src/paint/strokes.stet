@@ -1,7 +1,7 @@
 // Shorthand for drawing on a canvas with vectors.
 import browser
 import math { tau }
-import ../vector { Vector }
+import ../rules/vector { Vector }
 
 pub fn line(pen: CanvasRenderingContext2D, from: Vector, to: Vector) {
   pen.move_to(from.x, from.y)

@@ -1,10 +1,10 @@
 // Paints the things that lie on the paper. All distances are in cells.
 import browser
 import math
-import ../glide { pin_radius }
-import ../needle { Needle, half_length }
+import ../rules/glide { pin_radius }
+import ../rules/needle { Needle, half_length }
 import ./strokes { circle, face, fill, stroke }
-import ../vector { Vector }
+import ../rules/vector { Vector }
 
 const shadow = "rgb(40 28 10 / 0.28)"
 
