@@ -4,23 +4,59 @@
 
 :root {
   --desk: #161b29;
+  --raised: #232a3e;
+  --line: #363f58;
+  --quiet: #a7b0c6;
   --paper: #f1e7d0;
   --ink: #2f4aa0;
+  --wet-ink: #7d9bf5;
+  --red: #ff9478;
+  --brass: #e8bb57;
   --font-heading: "Iowan Old Style", "Palatino Linotype", Palatino, Georgia, "Liberation Serif", serif;
 }
 
 body {
-  min-height: 100dvh;
   background: radial-gradient(circle at 35% 30%, #232b40, var(--desk) 70%) var(--desk);
 }
 
+/* The paper is as large as the window allows, and everything else is in a column beside it. */
 main {
   display: grid;
-  justify-content: center;
-  gap: 1rem 2.5rem;
-  padding: 1.25rem;
+  grid-template:
+    "desk header" auto
+    "desk panel" 1fr / minmax(20rem, min(100dvh - 4.75rem, 62rem)) 25rem;
+  gap: 0.9rem 2.5rem;
+  place-content: center;
+  min-height: 100dvh;
+  padding: 1.25rem 1.5rem 0.5rem;
   background: none;
-  grid-template-columns: min(100dvh - 2.5rem, 60vw) 25rem;
 }
 
-.desk { grid-area: 1 / 1 / span 6 }
+main > header { grid-area: header }
+main > header h1 { margin: 0; font-size: 2rem; line-height: 1.1; color: var(--paper) }
+main > header p { margin: 0.3rem 0 0; color: var(--quiet) }
+
+.desk { grid-area: desk }
+.panel { grid-area: panel; display: grid; gap: 1rem; align-content: start }
+
+#advice {
+  display: grid;
+  place-items: center;
+  min-height: 3rem;
+  margin: 0;
+  font: italic 1.05rem / 1.25 var(--font-heading);
+  text-align: center;
+  color: var(--paper);
+}
+
+@media (max-width: 56rem) {
+  main {
+    grid-template: "header" "desk" "panel" / minmax(0, 36rem);
+    gap: 0.5rem;
+    align-content: start;
+    padding: 0.75rem 0.6rem 2rem;
+  }
+
+  main > header h1 { font-size: 1.5rem }
+  main > header p { font-size: 0.82rem }
+}

@@ -1,4 +1,4 @@
-import test_tabs { open_tab, wait }
+import test_tabs { css, open_tab, wait }
 import ./helpers { canvas, drag, in_pixels, is_inked, point, pull, text_of }
 
 with test_tabs
@@ -54,4 +54,38 @@ test "a touch that the browser cancels doesn't flick the needle" {
   tab.cancel_touch()
   wait(2s)
   expect text_of(tab, "#area") == "0"
+}
+
+test "a pull forecasts the turn and the ink, and letting go gives just that" {
+  tab = open_tab("/")
+  pull(tab, (100.0, 0.0), (100.0, 85.0))
+
+  // 112½ cells round a radius of 133⅓ is 48.3°, whose two sectors are 9,375 cells. Their rim is
+  // 569 cells long, and a cell that's partly crossed counts in full.
+  expect text_of(tab, "#next-turned") == "→ 48°" and text_of(tab, "#turned") == "0°"
+  cost = text_of(tab, "#next-area")
+  expect 9_375 <= (cost.replace(",", "").to_int() else 0) <= 9_375 + 569
+  tint = tab.color_at(canvas(), in_pixels(tab, 70.0), in_pixels(tab, -40.0))
+  expect tint.r > tint.b + 100 and not is_inked(tab, 70.0, -40.0)
+
+  tab.pointer_up()
+  wait(2s)
+  expect text_of(tab, "#turned") == "48°" and "+" + text_of(tab, "#area") == cost
+  expect text_of(tab, "#turning") == "of 180°, counterclockwise"
+  expect tab.attribute(css("#hand"), "transform") == "rotate(-48.3)"
+  expect text_of(tab, "#advice").starts_with("132° to go.")
+  expect text_of(tab, "#flicks") == "cells, in 1 flick" and text_of(tab, "#next-area") == ""
+}
+
+test "a gliding needle can't be taken hold of" {
+  tab = open_tab("/")
+  pull(tab, (0.0, 0.0), (-85.0, 0.0))
+  tab.pointer_up()
+  wait(100ms)
+  expect text_of(tab, "#advice") == "Gliding…"
+  pull(tab, (50.0, 0.0), (50.0, 85.0))
+  wait(2s)
+  tab.pointer_up()
+  wait(2s)
+  expect text_of(tab, "#area") == "313" and text_of(tab, "#flicks") == "cells, in 1 flick"
 }

@@ -28,7 +28,10 @@ fn paint(pen: CanvasRenderingContext2D) {
 
   lying = game.current.needle()
   marks.ruling(pen)
+  if hand.forecast is some(after) { aim.forecast(pen, after, @edge) }
   marks.ink(pen, game.current, @edge)
+  if hand.forecast is some(after) { things.ghost_needle(pen, after.needle()) }
+  if game.current.flicks.is_empty() and hand.aim is none { aim.invitation(pen, lying) }
   for pin in game.current.pins { things.pin(pen, pin) }
   things.steel_needle(pen, lying)
   if hand.touched is some(place) { aim.touch(pen, lying, place) }

@@ -32,6 +32,8 @@ pub live aim: Flick? = if @grip is some(held) {
   none
 }
 
+pub live forecast = @aim.map(tap => game.current.after(tap))
+
 fn cells_per_pixel(event: PointerEvent) -> F64 { F64(paper.cells_across) / event.width }
 
 fn position(event: PointerEvent) -> Vector {

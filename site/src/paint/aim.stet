@@ -1,8 +1,10 @@
 // Paints the flick that's being lined up. All distances are in cells.
 import browser
+import ../rules/attempt { Attempt }
 import ../rules/flick { Flick, Place }
 import ../rules/needle { Needle }
 import ./strokes { circle, face, fill, line, stroke }
+import ../rules/outline
 import ../rules/pull
 import ../rules/vector { Vector }
 
@@ -27,4 +29,30 @@ pub fn arrow(pen: CanvasRenderingContext2D, lying: Needle, tap: Flick) {
   pen.line_to(-16, 5)
   fill(pen, red)
   pen.restore()
+}
+
+// Tints the fresh paper that a flick would stain. `old_edge` is the outline of the ink so far.
+pub fn forecast(pen: CanvasRenderingContext2D, after: Attempt, old_edge: Str) {
+  pen.fill_style = "rgb(207 63 34 / 0.24)"
+  pen.fill(Path2D(outline.of(after.blot) + old_edge), :evenodd)
+}
+
+// A note on a clean sheet, which shows how to make the first flick.
+pub fn invitation(pen: CanvasRenderingContext2D, lying: Needle) {
+  held = lying.along(flick.offset_of(92))
+  pulled = held + Vector { y: 84.0 }
+  circle(pen, held, 7.0)
+  stroke(pen, red, 1.0)
+  pen.set_line_dash([3.0, 4.0])
+  line(pen, held + Vector { y: 10.0 }, pulled)
+  stroke(pen, red, 1.0)
+  pen.set_line_dash([0.0; 0])
+  circle(pen, pulled, 3.5)
+  fill(pen, red)
+
+  pen.font = "italic 15px Palatino, Georgia, serif"
+  pen.text_align = :left
+  pen.fill_text("press here,", held.x + 14.0, held.y - 10.0)
+  pen.fill_text("pull back,", held.x + 14.0, held.y + 46.0)
+  pen.fill_text("and let go", held.x + 14.0, pulled.y + 5.0)
 }

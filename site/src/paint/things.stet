@@ -45,6 +45,16 @@ pub fn steel_needle(pen: CanvasRenderingContext2D, lying: Needle) {
   pen.restore()
 }
 
+// Where the needle will come to rest.
+pub fn ghost_needle(pen: CanvasRenderingContext2D, lying: Needle) {
+  face(pen, lying.center(), lying.forward())
+  trace_needle(pen)
+  pen.fill_style = "rgb(255 246 232 / 0.75)"
+  pen.fill()
+  stroke(pen, "#cf3f22", 0.7)
+  pen.restore()
+}
+
 // Goes round a needle that's centered on the origin, with its point to the right.
 fn trace_needle(pen: CanvasRenderingContext2D) {
   (eye, point) = (-half_length, half_length)

@@ -41,12 +41,15 @@ pub fn Attempt.new(pins: [Vector]) -> Attempt {
 // Plays the flicks one after another, each until the needle rests.
 pub fn Attempt.replay(pins: [Vector], flicks: [Flick]) -> Attempt {
   var attempt = Attempt(pins)
-  for tap in flicks {
-    _ = attempt.flick(tap)
-    attempt.settle()
-  }
-
+  for tap in flicks { attempt = attempt.after(tap) }
   attempt
+}
+
+// How things would stand once this flick had run its course.
+pub fn Attempt.after(take self, tap: Flick) -> Attempt {
+  _ = @flick(tap)
+  @settle()
+  self
 }
 
 pub fn Attempt.needle(self) -> Needle { @route[@reached].needle }

@@ -1,0 +1,44 @@
+// What the page says about an attempt.
+import ./rules/attempt { Attempt, half_turn, too_far }
+import ./rules/needle { degree }
+
+// This rounds down, so that 180° is never shown for a needle that's just short of it.
+pub fn degrees(rotation: Int) -> Int { rotation.abs() / degree }
+
+// Says which way the needle has turned, and how much backward rotation was subtracted.
+pub fn turning(shown: Attempt) -> Text {
+  net = degrees(shown.rotation())
+  back = degrees(min(shown.clockwise, shown.counterclockwise))
+  if back > 0 { return "{net + back}° on, less {back}° back" }
+  if net == 0 { return "of 180°, either way" }
+  if shown.rotation() > 0 { "of 180°, clockwise" } else { "of 180°, counterclockwise" }
+}
+
+const tips: List<Text> = [
+  "Pull along the needle to slide it. That stains almost nothing.",
+  "Crossing old ink is free, so swing where you've already been.",
+  "Try a small swing from one end, a slide, and then the other end.",
+  "A slanted tap slides and turns at once, which draws a curve.",
+  "Push the needle against a pin, and it will pivot there.",
+]
+
+// What to do next.
+pub fn advice(shown: Attempt) -> Text {
+  turned = degrees(shown.rotation())
+  if not shown.is_resting() { return "Gliding…" }
+  if shown.is_complete() { return "The needle faces backward. The turn is complete." }
+  if shown.flicks.is_empty() {
+    return "Tap near an end to spin the needle, or along it to slide it."
+  }
+
+  if shown.rotation().abs() >= too_far { return "Too far. Bring it back by about {turned - 185}°." }
+  "{degrees(half_turn) - turned}° to go. {tips[(shown.flicks.size - 1) % tips.size]}"
+}
+
+// What a flick that's being lined up would do.
+pub fn outlook(before: Attempt, after: Attempt) -> Text {
+  if after.is_complete() { return "This flick completes the turn." }
+  if after.rotation().abs() >= too_far { return "This flick leaves the needle too far round." }
+  if after.blot.area == before.blot.area { return "This flick is free." }
+  "Red shows the fresh paper that this flick will stain."
+}
