@@ -24,6 +24,7 @@ main {
   display: grid;
   grid-template:
     "desk header" auto
+    "desk picker" auto
     "desk panel" 1fr / minmax(20rem, min(100dvh - 4.75rem, 62rem)) 25rem;
   gap: 0.9rem 2.5rem;
   place-content: center;
@@ -37,6 +38,9 @@ main > header h1 { margin: 0; font-size: 2rem; line-height: 1.1; color: var(--pa
 main > header p { margin: 0.3rem 0 0; color: var(--quiet) }
 
 .desk { grid-area: desk }
+.desk [role="tabpanel"] { margin: 0; padding: 0 }
+.toolbar { display: flex; gap: 0.4rem }
+.toolbar > button:not(.icon) { flex: 1 }
 .panel { grid-area: panel; display: grid; gap: 1rem; align-content: start }
 
 #advice {
@@ -51,7 +55,7 @@ main > header p { margin: 0.3rem 0 0; color: var(--quiet) }
 
 @media (max-width: 56rem) {
   main {
-    grid-template: "header" "desk" "panel" / minmax(0, 36rem);
+    grid-template: "header" "picker" "desk" "panel" / minmax(0, 36rem);
     gap: 0.5rem;
     align-content: start;
     padding: 0.75rem 0.6rem 2rem;

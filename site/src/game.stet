@@ -1,11 +1,46 @@
-// The attempt that's on the desk.
+// The sheet that's on the desk, and the player's attempt at it.
+import extra/undo { History }
 import ./rules/attempt { Attempt }
 import ./rules/flick { Flick }
 import ./rules/sheets { Sheet }
 
-pub var current = Attempt(Sheet.first.pins())
+// Each step back keeps a whole sheet of cells.
+const most_undos = 100
 
-pub fn flick(tap: Flick) { _ = @current.flick(tap) }
+data Work { attempt: Attempt, history: History<Attempt> }
+
+pub var sheet = Sheet.first
+pub var current = Attempt(Sheet.first.pins())
+var history = History<Attempt>.new(max_steps: most_undos)
+
+// The other sheets wait here as they were left.
+var put_aside = Map<Sheet, Work>()
+
+pub live can_undo = @history.can_undo()
+pub live is_clean = @current.flicks.is_empty()
+
+pub fn choose(chosen: Sheet) {
+  @put_aside[@sheet] = Work { attempt: @current, history: @history }
+  work = @put_aside.swap_remove(chosen)
+    else Work { attempt: Attempt(chosen.pins()), history: History.new(max_steps: most_undos) }
+  @sheet = chosen
+  @current = work.attempt
+  @history = work.history
+}
+
+pub fn flick(tap: Flick) {
+  if not @current.can_flick() { return }
+  @history.record(@current)
+  _ = @current.flick(tap)
+}
+
+pub fn take_back() { @history.undo(edit @current) }
+
+pub fn start_over() {
+  if @is_clean { return }
+  @history.record(@current)
+  @current = Attempt(@sheet.pins())
+}
 
 task glide {
   run while not @current.is_resting()

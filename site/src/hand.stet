@@ -77,3 +77,10 @@ task let_go_on_blur {
     let_go()
   }
 }
+
+// A key or another finger can change the sheet in the middle of a pull.
+task let_go_when_the_needle_changes {
+  restart on game.sheet, game.current.flicks
+
+  let_go()
+}

@@ -1,0 +1,63 @@
+import test_tabs { open_tab, wait }
+import ./helpers { canvas, drag, in_pixels, is_inked, pull, text_of }
+
+with test_tabs
+
+test "Undo takes back one flick, with its ink and its rotation" {
+  tab = open_tab("/")
+  expect tab.is_disabled("Undo") and tab.is_disabled("Clean sheet")
+  drag(tab, (0.0, 0.0), (-85.0, 0.0))
+  drag(tab, (212.0, 0.0), (212.0, 85.0))
+  expect text_of(tab, "#turned") == "48°" and is_inked(tab, 180.0, -40.0)
+  tab.click("Undo")
+  expect text_of(tab, "#turned") == "0°" and text_of(tab, "#area") == "313"
+  expect not is_inked(tab, 180.0, -40.0)
+  tab.click("Undo")
+  expect text_of(tab, "#area") == "0" and tab.is_disabled("Undo")
+}
+
+test "Undo stops a needle that's still gliding" {
+  tab = open_tab("/")
+  pull(tab, (100.0, 0.0), (100.0, 85.0))
+  tab.pointer_up()
+  wait(200ms)
+  tab.click("Undo")
+  wait(2s)
+  expect text_of(tab, "#area") == "0"
+}
+
+test "a clean sheet can be undone too" {
+  tab = open_tab("/")
+  drag(tab, (0.0, 0.0), (-85.0, 0.0))
+  tab.click("Clean sheet")
+  expect text_of(tab, "#area") == "0"
+  tab.click("Undo")
+  expect text_of(tab, "#area") == "313"
+}
+
+test "each sheet has its own pins, ink and Undo" {
+  tab = open_tab("/")
+  drag(tab, (0.0, 0.0), (-85.0, 0.0))
+  expect tab.color_at(canvas(), in_pixels(tab, 55.0), in_pixels(tab, -55.0)).a < 100
+  tab.click("Posts")
+  expect text_of(tab, "#area") == "0" and tab.is_disabled("Undo")
+  brass = tab.color_at(canvas(), in_pixels(tab, 55.0), in_pixels(tab, -55.0))
+  expect brass.a == 255 and brass.r > brass.b + 80
+
+  // With no pin in the way, this would be 84°.
+  drag(tab, (100.0, 0.0), (100.0, 109.0))
+  expect text_of(tab, "#turned") != "84°" and text_of(tab, "#turned") != "0°"
+
+  tab.click("Three pins")
+  tab.click("Three pins")
+  expect text_of(tab, "#area") == "313" and tab.is_enabled("Undo")
+}
+
+test "changing the sheet in the middle of a pull drops the needle" {
+  tab = open_tab("/")
+  pull(tab, (100.0, 0.0), (100.0, 85.0))
+  tab.press_in("Three pins", "right")
+  tab.pointer_up()
+  wait(2s)
+  expect tab.attribute("Gate", "aria-selected") == "true" and text_of(tab, "#area") == "0"
+}
