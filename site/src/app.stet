@@ -1,10 +1,13 @@
 import icons { Icon }
+import widgets/shortcuts
 import widgets/tabs
 import ./desk
 import ./game
 import ./gauges { Gauges }
 import ./hand
+import ./help { Help }
 import ./picker { Picker }
+import ./sliders { Sliders }
 import ./words
 
 live advice = if hand.forecast is some(after) {
@@ -13,8 +16,35 @@ live advice = if hand.forecast is some(after) {
   words.advice(game.current)
 }
 
+type Command = flick | stop_aiming | undo | clean_sheet | help
+
+const commands: List<shortcuts.Command<Command>> = [
+  shortcuts.Command { id: :flick, label: "Flick as the sliders say", keys: "f" },
+  shortcuts.Command { id: :stop_aiming, label: "Stop aiming", keys: "escape" },
+  shortcuts.Command { id: :undo, label: "Undo", keys: "u" },
+  shortcuts.Command { id: :clean_sheet, label: "Take a clean sheet", keys: "c" },
+  shortcuts.Command { id: :help, label: "Show this help", keys: "?" },
+]
+
+var shows_help = false
+
+fn run(command: Command) {
+  match command {
+    :flick => hand.flick_as_dialed()
+    :stop_aiming => hand.stop_aiming()
+    :undo => game.take_back()
+    :clean_sheet => game.start_over()
+    :help => @shows_help = true
+  }
+}
+
 view Page() {
-  <main class="dark" on.keydown.escape={hand.let_go()}>
+  var listener = shortcuts.Listener()
+
+  <main
+    class="dark"
+    on.keydown={if @listener.press(event, commands) is some(command) { run(command) }}
+  >
     <header>
       <h1>"Turn the Needle Around"</h1>
       <p>"Make it face backward, and stain as little paper as you can."</p>
@@ -27,7 +57,11 @@ view Page() {
     <div class="panel">
       <Gauges shown={game.current} forecast={hand.forecast}/>
       <Toolbar/>
+      <Sliders/>
     </div>
+    if @shows_help {
+      <Help on.close={@shows_help = false}><shortcuts.Sheet commands={commands}/></Help>
+    }
   </main>
 }
 
@@ -38,6 +72,9 @@ view Toolbar() {
     </button>
     <button disabled={game.is_clean} on.click={game.start_over()}>
       <Icon name={icons.file}/>"Clean sheet"
+    </button>
+    <button class="icon" aria-label="Help" on.click={@shows_help = true}>
+      <Icon name={icons.circle_question_mark}/>
     </button>
   </div>
 }

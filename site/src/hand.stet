@@ -1,4 +1,4 @@
-// What the player is doing with the pointer.
+// What the player is doing with the pointer and the sliders.
 import ./rules/flick { Flick, Place }
 import ./game
 import ./rules/paper
@@ -14,6 +14,10 @@ data Grip { pointer_id: Int, pull: Pull }
 var grip: Grip? = none
 var hovered: Place? = none
 
+// The sliders keep the last flick that was made, so that it can be undone and adjusted.
+pub var dialed = Flick { place: 100, angle: -90, strength: 50 }
+var is_dialing = false
+
 pub live is_pulling = @grip is not none
 
 // The place on the needle that's held, or that a press would take hold of.
@@ -28,6 +32,8 @@ pub live touched: Place? = if @grip is some(held) {
 // The flick that's being lined up.
 pub live aim: Flick? = if @grip is some(held) {
   held.pull.flick(game.current.needle())
+} else if @is_dialing and game.current.can_flick() {
+  @dialed
 } else {
   none
 }
@@ -45,6 +51,7 @@ pub fn press(event: PointerEvent) {
   begun =
     Pull.begin(game.current.needle(), position(event), reach * cells_per_pixel(event)) else return
   @grip = Grip { pointer_id: event.id, pull: begun }
+  @is_dialing = false
 }
 
 pub fn move(event: PointerEvent) {
@@ -58,8 +65,25 @@ pub fn move(event: PointerEvent) {
 
 pub fn release(event: PointerEvent) {
   if @grip?.pointer_id != event.id { return }
-  if @aim is some(tap) { game.flick(tap) }
+  if @aim is some(tap) {
+    @dialed = tap
+    game.flick(tap)
+  }
+
   let_go()
+}
+
+pub fn dial(tap: Flick) {
+  let_go()
+  @dialed = tap
+  @is_dialing = true
+}
+
+pub fn flick_as_dialed() { game.flick(@dialed) }
+
+pub fn stop_aiming() {
+  let_go()
+  @is_dialing = false
 }
 
 pub fn leave() { @hovered = none }

@@ -31,3 +31,12 @@ pub fn is_inked(tab: BrowserTab, x: F64, y: F64) -> Bool {
   color = tab.color_at(canvas(), in_pixels(tab, x), in_pixels(tab, y))
   color.a > 200 and color.b > color.r + 50
 }
+
+// Makes a flick with the sliders, and waits for the needle to rest.
+pub fn dial(tab: BrowserTab, place: Int, angle: Int, strength: Int) {
+  tab.type("Place", "{place}")
+  tab.type("Angle", "{angle}")
+  tab.type("Strength", "{strength}")
+  tab.click("Flick")
+  wait(2s)
+}

@@ -1,0 +1,29 @@
+// How to play, and where the puzzle comes from.
+import widgets/dialog
+
+// The children are the list of keys.
+pub view Help(children: view(), on.close) {
+  <dialog.Dialog aria-label="How to play" on.close={on.close()}>
+    <h2 tabindex="-1" autofocus>"How to play"</h2>
+    <p>
+      "Press anywhere on the needle, pull back and let go. A tap across an end spins it, and a tap "
+      "along it slides it. The sliders do the same, with Place running from the eye to the point."
+    </p>
+    <ul>
+      <li>"Every cell of paper that the needle crosses is stained, and counts once."</li>
+      <li>"Turn either way. Any turning back is subtracted."</li>
+      <li>"You're done when the needle rests at least 180° round, and less than 190°."</li>
+      <li>"The needle pivots against pins, and stops dead at the edge of the paper."</li>
+    </ul>
+    <h3>"The puzzle"</h3>
+    <p>
+      "In 1917 Sōichi Kakeya asked how little room a needle needs to turn around. Spinning on the "
+      "spot takes a circle, and a three-point turn takes only a triangle. Abram Besicovitch later "
+      "showed that there's no least area: with enough slides, a perfectly thin needle can make do "
+      "with as little as you like."
+    </p>
+    <h3>"Keys"</h3>
+    children()
+    <footer><button class="primary" on.click={on.close()}>"Back to the needle"</button></footer>
+  </dialog.Dialog>
+}

@@ -1,0 +1,49 @@
+import test_tabs { css, open_tab, role, wait }
+import ./helpers { dial, drag, text_of }
+
+with test_tabs
+
+test "the sliders forecast a flick and make it" {
+  tab = open_tab("/")
+  tab.type("Strength", "40")
+  expect text_of(tab, "#next-turned") == "→ 30°"
+  tab.press("escape")
+  expect text_of(tab, "#next-turned") == ""
+  dial(tab, 100, -90, 60)
+  expect text_of(tab, "#turned") == "69°"
+  dial(tab, 100, 90, 40)
+  expect text_of(tab, "#turned") == "38°" and text_of(tab, "#turning") == "68° on, less 30° back"
+}
+
+test "the sliders keep the last pull, so that it can be undone and made again" {
+  tab = open_tab("/")
+  drag(tab, (-50.0, 0.0), (-135.0, 0.0))
+  expect tab.texts(css(".amount")) == ["25%", "0°", "50%"] and tab.value("Place") == "25"
+  tab.press("u")
+  expect text_of(tab, "#area") == "0"
+  tab.press("f")
+  wait(2s)
+  expect text_of(tab, "#area") == "313"
+  tab.press("c")
+  expect text_of(tab, "#area") == "0"
+}
+
+test "pressing Flick twice in a row makes one flick, and one step to undo" {
+  tab = open_tab("/")
+  tab.press("f")
+  tab.press("f")
+  wait(2s)
+  expect text_of(tab, "#flicks") == "cells, in 1 flick"
+  tab.click("Undo")
+  expect tab.is_disabled("Undo")
+}
+
+test "the help opens and closes, and its keys don't reach the needle meanwhile" {
+  tab = open_tab("/")
+  tab.press("?")
+  expect tab.has_text(role(:dialog), "Take a clean sheet")
+  tab.press("f")
+  tab.press("escape")
+  wait(2s)
+  expect tab.count(role(:dialog)) == 0 and text_of(tab, "#area") == "0"
+}
