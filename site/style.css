@@ -38,7 +38,7 @@ main > header h1 { margin: 0; font-size: 2rem; line-height: 1.1; color: var(--pa
 main > header p { margin: 0.3rem 0 0; color: var(--quiet) }
 
 .desk { grid-area: desk }
-.desk [role="tabpanel"] { margin: 0; padding: 0 }
+.desk [role="tabpanel"] { position: relative; container-type: inline-size; margin: 0; padding: 0 }
 .toolbar { display: flex; gap: 0.4rem }
 .toolbar > button:not(.icon) { flex: 1 }
 .panel { grid-area: panel; display: grid; gap: 1rem; align-content: start }

@@ -8,6 +8,7 @@ import ./hand
 import ./help { Help }
 import ./picker { Picker }
 import ./sliders { Sliders }
+import ./verdict { Stamp, Verdict }
 import ./words
 
 live advice = if hand.forecast is some(after) {
@@ -51,13 +52,16 @@ view Page() {
     </header>
     <Picker/>
     <div class="desk">
-      <tabs.Panel id="sheets"><desk.Paper/></tabs.Panel>
+      <tabs.Panel id="sheets">
+        <desk.Paper/>
+        if game.current.is_complete() { <Stamp area={game.current.blot.area}/> }
+      </tabs.Panel>
       <p id="advice" role="status">{@advice}</p>
     </div>
     <div class="panel">
       <Gauges shown={game.current} forecast={hand.forecast}/>
       <Toolbar/>
-      <Sliders/>
+      if game.current.is_complete() { <Verdict/> } else { <Sliders/> }
     </div>
     if @shows_help {
       <Help on.close={@shows_help = false}><shortcuts.Sheet commands={commands}/></Help>

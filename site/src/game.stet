@@ -1,7 +1,9 @@
 // The sheet that's on the desk, and the player's attempt at it.
+import storage
 import extra/undo { History }
 import ./rules/attempt { Attempt }
 import ./rules/flick { Flick }
+import ./rules/score { Bests }
 import ./rules/sheets { Sheet }
 
 // Each step back keeps a whole sheet of cells.
@@ -15,6 +17,10 @@ var history = History<Attempt>.new(max_steps: most_undos)
 
 // The other sheets wait here as they were left.
 var put_aside = Map<Sheet, Work>()
+
+live saved = storage.slot("bests", Bests())
+pub live bests = @saved.value
+pub live best = @bests.on(@sheet)
 
 pub live can_undo = @history.can_undo()
 pub live is_clean = @current.flicks.is_empty()
@@ -52,5 +58,8 @@ task glide {
     // A hidden tab gets no frames, so a long gap counts as a short one.
     _ = @current.advance(min(now - last_frame, 100.0) / 1000.0)
     last_frame = now
+    if @current.is_complete() { keep_if_best(@sheet, @current) }
   }
 }
+
+fn keep_if_best(played: Sheet, turn: Attempt) { @saved.change(it => it.offer(played, turn)) }

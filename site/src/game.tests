@@ -1,5 +1,5 @@
-import test_tabs { open_tab, wait }
-import ./helpers { canvas, drag, in_pixels, is_inked, pull, text_of }
+import test_tabs { css, open_tab, wait }
+import ./helpers { canvas, drag, in_pixels, is_inked, pull, sheet, text_of }
 
 with test_tabs
 
@@ -39,7 +39,7 @@ test "each sheet has its own pins, ink and Undo" {
   tab = open_tab("/")
   drag(tab, (0.0, 0.0), (-85.0, 0.0))
   expect tab.color_at(canvas(), in_pixels(tab, 55.0), in_pixels(tab, -55.0)).a < 100
-  tab.click("Posts")
+  tab.click(sheet("Posts"))
   expect text_of(tab, "#area") == "0" and tab.is_disabled("Undo")
   brass = tab.color_at(canvas(), in_pixels(tab, 55.0), in_pixels(tab, -55.0))
   expect brass.a == 255 and brass.r > brass.b + 80
@@ -48,16 +48,16 @@ test "each sheet has its own pins, ink and Undo" {
   drag(tab, (100.0, 0.0), (100.0, 109.0))
   expect text_of(tab, "#turned") != "84°" and text_of(tab, "#turned") != "0°"
 
-  tab.click("Three pins")
-  tab.click("Three pins")
+  tab.click(sheet("Three pins"))
+  tab.click(sheet("Three pins"))
   expect text_of(tab, "#area") == "313" and tab.is_enabled("Undo")
 }
 
 test "changing the sheet in the middle of a pull drops the needle" {
   tab = open_tab("/")
   pull(tab, (100.0, 0.0), (100.0, 85.0))
-  tab.press_in("Three pins", "right")
+  tab.press_in(css("[aria-selected=true]"), "right")
   tab.pointer_up()
   wait(2s)
-  expect tab.attribute("Gate", "aria-selected") == "true" and text_of(tab, "#area") == "0"
+  expect tab.has_text(css("[aria-selected=true]"), "Gate") and text_of(tab, "#area") == "0"
 }

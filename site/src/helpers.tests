@@ -3,6 +3,8 @@ import test_tabs { BrowserTab, css, wait }
 
 pub fn canvas() -> Text { css("canvas") }
 
+pub fn sheet(title: Str) -> Text { css("[role=tab] > span", text: title) }
+
 pub fn in_pixels(tab: BrowserTab, cells: F64) -> F64 {
   (250.0 + cells) * tab.bounding_box(canvas()).width / 500.0
 }
@@ -39,4 +41,18 @@ pub fn dial(tab: BrowserTab, place: Int, angle: Int, strength: Int) {
   tab.type("Strength", "{strength}")
   tab.click("Flick")
   wait(2s)
+}
+
+// Two complete turns on the first sheet, which stain 17,638 and 16,477 cells.
+pub const good_turn: List<(Int, Int, Int)> = [
+  (21, -85, 55), (8, -173, 37), (82, 123, 54), (89, 9, 38), (21, -7, 29), (16, -108, 57),
+]
+
+pub const better_turn: List<(Int, Int, Int)> = [
+  (20, 144, 55), (100, -177, 24), (76, -145, 49), (87, -7, 42), (19, 28, 45), (11, 156, 70), (83, -132, 47),
+]
+
+pub fn play(tab: BrowserTab, turn: [(Int, Int, Int)]) {
+  tab.set_frame_rate(10)
+  for (place, angle, strength) in turn { dial(tab, place, angle, strength) }
 }

@@ -1,7 +1,9 @@
 // The row of sheets to choose from.
 import widgets/tabs
 import ./game
+import ./rules/score
 import ./rules/sheets { Sheet }
+import ./verdict { Stars }
 
 pub view Picker() {
   <div class="picker">
@@ -18,6 +20,7 @@ pub view Picker() {
           for i, pin in sheet.pins() key i { <circle cx={pin.x} cy={pin.y} r="12"/> }
         </svg>
         <span>{sheet.title}</span>
+        <Stars earned={game.bests.on(sheet).map(best => score.stars(best.area)) else 0}/>
       }
     </tabs.Tabs>
   </div>

@@ -1,6 +1,7 @@
 // What the page says about an attempt.
 import ./rules/attempt { Attempt, half_turn, too_far }
 import ./rules/needle { degree }
+import ./rules/score { Best }
 
 // This rounds down, so that 180° is never shown for a needle that's just short of it.
 pub fn degrees(rotation: Int) -> Int { rotation.abs() / degree }
@@ -42,3 +43,34 @@ pub fn outlook(before: Attempt, after: Attempt) -> Text {
   if after.blot.area == before.blot.area { return "This flick is free." }
   "Red shows the fresh paper that this flick will stain."
 }
+
+pub table headline(stars: Int) -> Str {
+  3    => "Smaller than the triangle"
+  2    => "Smaller than the circle"
+  else => "Turned around"
+}
+
+pub fn against_shapes(area: Int) -> Text {
+  circle = compared(area, score.circle_area)
+  triangle = compared(area, score.triangle_area)
+  "That's {circle} the circle, and {triangle} the triangle."
+}
+
+fn compared(area: Int, other: Int) -> Text {
+  if area == other { return "the same as" }
+  percent = (area - other).abs() * 100 / other
+  amount = if percent == 0 { "a little" } else { "{percent}%" }
+  if area < other { "{amount} less than" } else { "{amount} more than" }
+}
+
+pub fn against_best(turn: Attempt, best: Best) -> Text {
+  if turn.blot.area > best.area {
+    return "Your best has {cells(turn.blot.area - best.area)} fewer."
+  }
+
+  if turn.flicks != best.flicks { return "It ties with your best." }
+  margin = best.margin else return "It's your best on this sheet so far."
+  "It's your best on this sheet, by {cells(margin)}."
+}
+
+fn cells(count: Int) -> Text { count.with_noun("cell", "cells") }

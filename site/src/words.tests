@@ -28,3 +28,10 @@ test "the outlook tells a finishing flick from one that overshoots, and knows a 
   expect outlook(swung([]), swung([100])) == "This flick leaves the needle too far round."
   expect outlook(swung([60, -50]), swung([60, -50, 5])) == "This flick is free."
 }
+
+expect against_shapes(15_708) == "That's 50% less than the circle, and 31% less than the triangle."
+
+expect against_shapes(31_417)
+  == "That's a little more than the circle, and 36% more than the triangle."
+
+expect against_shapes(23_094) == "That's 26% less than the circle, and the same as the triangle."

@@ -1,4 +1,5 @@
 // One tap on the needle.
+import json { Json }
 import ./needle { Needle }
 import ./vector { Vector }
 
@@ -11,6 +12,7 @@ pub type Angle = Int where -180 <= it <= 180
 pub type Strength = Int where 1 <= it <= 100
 
 pub data Flick { place: Place, angle: Angle, strength: Strength }
+pub Flick is Json
 
 // In cells from the needle's center, toward its point.
 pub fn offset_of(place: Place) -> F64 { F64(place - 50) * needle.length / 100.0 }

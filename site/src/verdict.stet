@@ -1,0 +1,36 @@
+// What the player is told when a turn is complete.
+import ./game
+import ./rules/score
+import ./rules/sheets { Sheet }
+import ./words
+
+pub view Verdict() {
+  live area = game.current.blot.area
+
+  <section aria-label="Result">
+    <h2><Stars earned={score.stars(@area)}/>{words.headline(score.stars(@area))}</h2>
+    <p id="against-shapes">{words.against_shapes(@area)}</p>
+    if game.best is some(best) {
+      <p id="against-best">{words.against_best(game.current, best)}</p>
+    }
+    <div class="buttons">
+      <button class="primary" on.click={game.start_over()}>"Try again"</button>
+      if Sheet.all.get(Int(game.sheet) + 1) is some(next) {
+        <button on.click={game.choose(next)}>"Next sheet"</button>
+      }
+    </div>
+  </section>
+}
+
+// This is pressed on the corner of the paper.
+pub view Stamp(area: Int) {
+  <div class="stamp" aria-hidden="true">
+    "Turned"<b>{area.with_commas()}</b><Stars earned={score.stars(area)}/>
+  </div>
+}
+
+pub view Stars(earned: Int) {
+  <span class="stars" role="img" aria-label="{earned} of 3 stars">
+    {"★".repeat(earned)}<span class="unearned">{"★".repeat(3 - earned)}</span>
+  </span>
+}

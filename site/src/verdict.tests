@@ -1,0 +1,71 @@
+import test_tabs { BrowserTab, css, open_tab, wait }
+import ./helpers { better_turn, good_turn, play, text_of }
+
+with test_tabs
+
+fn first_sheet_stars(tab: BrowserTab) -> Text? {
+  tab.attribute(css("[role=tab]:first-child .stars"), "aria-label")
+}
+
+test "a turn isn't complete until the needle rests, and then it's measured" {
+  tab = open_tab("/")
+  play(tab, good_turn[..5])
+  tab.type("Place", "16")
+  tab.type("Angle", "-108")
+  tab.type("Strength", "57")
+  expect text_of(tab, "#advice") == "This flick completes the turn."
+  tab.click("Flick")
+  wait(500ms)
+  expect not tab.is_visible("Try again") and first_sheet_stars(tab) == "0 of 3 stars"
+
+  wait(1s)
+  expect tab.is_visible("Try again") and first_sheet_stars(tab) == "3 of 3 stars"
+  expect text_of(tab, "#area") == "17,638" and text_of(tab, ".stamp b") == "17,638"
+  expect text_of(tab, "#against-shapes")
+    == "That's 43% less than the circle, and 23% less than the triangle."
+  expect text_of(tab, "#against-best") == "It's your best on this sheet so far."
+
+  tab.press("f")
+  wait(2s)
+  expect text_of(tab, "#flicks") == "cells, in 6 flicks"
+  tab.click("Next sheet")
+  expect tab.has_text(css("[aria-selected=true]"), "Gate") and text_of(tab, "#area") == "0"
+}
+
+test "a best outlasts a reload, and only a smaller blot replaces it" {
+  set_time_limit(120s)
+  tab = open_tab("/")
+  play(tab, good_turn)
+  tab.reload()
+  expect first_sheet_stars(tab) == "3 of 3 stars"
+  play(tab, better_turn)
+  expect text_of(tab, "#against-best") == "It's your best on this sheet, by 1,161 cells."
+  tab.click("Try again")
+  play(tab, good_turn)
+  expect text_of(tab, "#against-best") == "Your best has 1,161 cells fewer."
+}
+
+test "when two tabs finish at about the same time, the smaller blot is kept" {
+  set_time_limit(120s)
+  (one, other) = (open_tab("/"), open_tab("/"))
+  play(one, better_turn[..6])
+  play(other, good_turn[..5])
+  for (tab, (place, angle, strength)) in [(one, better_turn[6]), (other, good_turn[5])] {
+    tab.type("Place", "{place}")
+    tab.type("Angle", "{angle}")
+    tab.type("Strength", "{strength}")
+  }
+
+  one.click("Flick")
+  other.click("Flick")
+  wait(2s)
+  expect text_of(one, "#against-best").starts_with("It's your best")
+  expect text_of(other, "#against-best") == "Your best has 1,161 cells fewer."
+}
+
+test "a turn is still measured when it can't be saved" {
+  tab = open_tab("/")
+  tab.set_storage_full(true)
+  play(tab, good_turn)
+  expect tab.is_visible("Try again") and text_of(tab, "#area") == "17,638"
+}
