@@ -37,6 +37,9 @@ main > header { grid-area: header }
 main > header h1 { margin: 0; font-size: 2rem; line-height: 1.1; color: var(--paper) }
 main > header p { margin: 0.3rem 0 0; color: var(--quiet) }
 
+button:not(.primary, .plain, [role="tab"]) { background: var(--raised); box-shadow: inset 0 0 0 1px var(--line) }
+button:not(.primary, .plain, [role="tab"], :disabled):hover { background: var(--line) }
+
 .desk { grid-area: desk }
 .desk [role="tabpanel"] { position: relative; container-type: inline-size; margin: 0; padding: 0 }
 .toolbar { display: flex; gap: 0.4rem }

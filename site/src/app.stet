@@ -10,6 +10,7 @@ import ./picker { Picker }
 import ./sliders { Sliders }
 import ./verdict { Stamp, Verdict }
 import ./words
+import ./yardsticks { Yardsticks }
 
 live advice = if hand.forecast is some(after) {
   words.outlook(game.current, after)
@@ -61,6 +62,7 @@ view Page() {
     <div class="panel">
       <Gauges shown={game.current} forecast={hand.forecast}/>
       <Toolbar/>
+      <Yardsticks area={game.current.blot.area}/>
       if game.current.is_complete() { <Verdict/> } else { <Sliders/> }
     </div>
     if @shows_help {

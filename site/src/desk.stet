@@ -7,6 +7,7 @@ import ./paint/aim
 import ./paint/marks
 import ./paint/things
 import ./rules/paper { cells_across }
+import ./yardsticks
 
 // The canvas has one of its own pixels for each of the screen's.
 var pixels = cells_across
@@ -28,8 +29,10 @@ fn paint(pen: CanvasRenderingContext2D) {
 
   lying = game.current.needle()
   marks.ruling(pen)
+  if yardsticks.traced is some(traced) { marks.tracing_tint(pen, traced.edge) }
   if hand.forecast is some(after) { aim.forecast(pen, after, @edge) }
   marks.ink(pen, game.current, @edge)
+  if yardsticks.traced is some(traced) { marks.tracing_border(pen, traced.edge) }
   if hand.forecast is some(after) { things.ghost_needle(pen, after.needle()) }
   if game.current.flicks.is_empty() and hand.aim is none { aim.invitation(pen, lying) }
   for pin in game.current.pins { things.pin(pen, pin) }
@@ -40,7 +43,7 @@ fn paint(pen: CanvasRenderingContext2D) {
 
 pub view Paper() {
   task repaint {
-    restart on @pixels, game.current, hand.touched, hand.aim
+    restart on @pixels, game.current, hand.touched, hand.aim, yardsticks.traced
 
     await next_draw()
     canvas = document.element("canvas#paper")

@@ -49,7 +49,8 @@ pub const good_turn: List<(Int, Int, Int)> = [
 ]
 
 pub const better_turn: List<(Int, Int, Int)> = [
-  (20, 144, 55), (100, -177, 24), (76, -145, 49), (87, -7, 42), (19, 28, 45), (11, 156, 70), (83, -132, 47),
+  (20, 144, 55), (100, -177, 24), (76, -145, 49), (87, -7, 42), (19, 28, 45), (11, 156, 70),
+  (83, -132, 47),
 ]
 
 pub fn play(tab: BrowserTab, turn: [(Int, Int, Int)]) {

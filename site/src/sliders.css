@@ -15,6 +15,7 @@ label {
   color: var(--quiet);
 }
 
+label > * { grid-column: auto }
 input { width: 100%; min-width: 0 }
 .amount { text-align: end; font-variant-numeric: tabular-nums; color: var(--paper) }
-button { grid-area: 1 / 2 / span 3; height: auto }
+button { grid-area: 1 / 2 / span 3; width: 100%; height: 100% }

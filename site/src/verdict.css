@@ -5,7 +5,7 @@ section {
   box-shadow: inset 0 0 0 1px var(--brass);
 }
 
-h2 { display: flex; gap: 0.5rem; margin: 0 0 0.2rem; font-size: 1.2rem; color: var(--paper) }
+h2 { display: flex; gap: 0.5rem; margin: 0 0 0.2rem; font: 600 1.25rem / 1.3 var(--font-heading); color: var(--paper) }
 p { margin: 0; font-size: 0.85rem; color: var(--quiet) }
 
 .buttons { display: flex; gap: 0.4rem; margin-top: 0.6rem }

@@ -44,6 +44,12 @@ pub fn outlook(before: Attempt, after: Attempt) -> Text {
   "Red shows the fresh paper that this flick will stain."
 }
 
+// How the ink so far stands against a shape's area.
+pub fn gap(area: Int, other: Int) -> Text {
+  if area == other { return "level" }
+  "{(area - other).abs().with_commas()} {if area < other { "to spare" } else { "over" }}"
+}
+
 pub table headline(stars: Int) -> Str {
   3    => "Smaller than the triangle"
   2    => "Smaller than the circle"

@@ -37,3 +37,15 @@ pub fn ink(pen: CanvasRenderingContext2D, shown: Attempt, edge: Str) {
   pen.line_width = 0.7
   pen.stroke(shape)
 }
+
+// A shape to stay inside. Its tint goes under the ink, and its border over it.
+pub fn tracing_tint(pen: CanvasRenderingContext2D, edge: Str) {
+  pen.fill_style = "rgb(232 170 40 / 0.24)"
+  pen.fill(Path2D(edge))
+}
+
+pub fn tracing_border(pen: CanvasRenderingContext2D, edge: Str) {
+  pen.stroke_style = "#d99a1e"
+  pen.line_width = 1.1
+  pen.stroke(Path2D(edge))
+}

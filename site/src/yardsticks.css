@@ -1,0 +1,50 @@
+ul {
+  display: grid;
+  grid-auto-columns: minmax(0, 1fr);
+  grid-auto-flow: column;
+  gap: 0.35rem;
+  margin: 0;
+  padding: 0;
+  list-style: none;
+}
+
+li { position: relative; display: grid; margin: 0 }
+
+.tile {
+  display: grid;
+  grid-template-columns: 100%;
+  place-content: center;
+  gap: 0.1rem;
+  height: auto;
+  padding: 0.3rem 0.3rem 0.4rem;
+  border: 1px solid var(--line);
+  border-radius: 0.4rem;
+  font-size: 0.75rem;
+  font-variant-numeric: tabular-nums;
+  line-height: 1.25;
+  text-align: center;
+  color: var(--quiet);
+}
+
+button.tile:hover { background: var(--raised) }
+button.tile[aria-pressed="true"] { border-color: var(--paper); background: var(--raised) }
+.vacant { border-style: dashed }
+
+svg {
+  box-sizing: border-box;
+  width: 100%;
+  height: 4.6rem;
+  margin-bottom: 0.2rem;
+  padding: 0.3rem;
+  border-radius: 0.2rem;
+  background: var(--paper);
+}
+
+path { fill: var(--ink) }
+b { font-size: 0.8rem; color: var(--paper) }
+
+.bar { height: 4px; margin: 0.15rem 0.1rem; border-radius: 2px; background: var(--line) }
+.bar span { display: block; height: 100%; border-radius: inherit; background: var(--wet-ink) }
+.gap { font-size: 0.7rem; white-space: nowrap }
+.over .bar span { background: var(--red) }
+.over .gap { color: var(--red) }

@@ -1,0 +1,66 @@
+// The shapes to beat, side by side and to one scale. Any of them can be traced on the paper.
+import ./game
+import ./rules/attempt { Attempt }
+import ./rules/shape { Shape }
+import ./words
+
+table Yardstick | title: Str {
+  circle        | "Circle"
+  triangle      | "Triangle"
+  best          | "Your best"
+}
+
+var chosen: Yardstick? = none
+
+live best_shape = game.best.map(best => shape.of(Attempt.replay(game.sheet.pins(), best.flicks)))
+
+pub live traced: Shape? = if @chosen is some(yardstick) { shape_of(yardstick) } else { none }
+
+fn shape_of(yardstick: Yardstick) -> Shape? {
+  match yardstick {
+    :circle => shape.circle()
+    :triangle => shape.triangle()
+    :best => @best_shape
+  }
+}
+
+pub view Yardsticks(area: Int) {
+  live side = Yardstick.all.filter_map(yardstick => shape_of(yardstick)?.side).max() else 0.0
+
+  <ul aria-label="Shapes to beat">
+    for yardstick in Yardstick.all {
+      <li id="yardstick-{yardstick.name}">
+        if shape_of(yardstick) is some(found) {
+          <Card yardstick={yardstick} found={found} side={@side} area={area}/>
+        } else {
+          <div class="tile vacant">
+            <b>{yardstick.title}</b><span>"Finish a turn to set one."</span>
+          </div>
+        }
+      </li>
+    }
+  </ul>
+}
+
+view Card(yardstick: Yardstick, found: Shape, side: F64, area: Int) {
+  <button
+    class="plain tile"
+    class.over={area > found.area}
+    title="Trace this shape on the paper"
+    aria-pressed={@chosen == yardstick}
+    on.click={@chosen = if @chosen == yardstick { none } else { yardstick }}
+  >
+    <svg
+      viewBox="{found.center.x - side / 2.0} {found.center.y - side / 2.0} {side} {side}"
+      aria-hidden="true"
+    >
+      <path d={found.edge}/>
+    </svg>
+    <b>{yardstick.title}</b>
+    <span class="cells">{found.area.with_commas()}</span>
+    <span class="bar">
+      <span style.width="{min(100, area * 100 / max(found.area, 1))}%"></span>
+    </span>
+    <span class="gap">{words.gap(area, found.area)}</span>
+  </button>
+}

@@ -1,0 +1,51 @@
+import test_tabs { BrowserTab, css, open_tab }
+import ./helpers { canvas, dial, good_turn, in_pixels, play, text_of }
+
+with test_tabs
+
+fn is_traced(tab: BrowserTab, x: F64, y: F64) -> Bool {
+  color = tab.color_at(canvas(), in_pixels(tab, x), in_pixels(tab, y))
+  color.a > 40 and color.r > color.b + 100
+}
+
+test "each shape says how much ink is left to spare, or how much too much there is" {
+  tab = open_tab("/")
+  expect text_of(tab, "#yardstick-best span") == "Finish a turn to set one."
+  dial(tab, 50, 0, 50)
+  expect text_of(tab, "#yardstick-circle .gap") == "31,103 to spare"
+  expect text_of(tab, "#yardstick-triangle .gap") == "22,781 to spare"
+
+  // This shove goes 117 cells, which adds 117 rows of 201 to the first 313.
+  dial(tab, 50, 90, 51)
+  expect text_of(tab, "#area") == "23,830"
+  expect text_of(tab, "#yardstick-circle .gap") == "7,586 to spare"
+  expect text_of(tab, ".over .gap").starts_with("736 over")
+  expect tab.attribute(css("#yardstick-circle .bar span"), "style") == "width: 75%;"
+}
+
+test "one shape at a time can be traced on the paper, at its true size" {
+  tab = open_tab("/")
+  tab.click(css("#yardstick-circle button"))
+  expect is_traced(tab, -68.0, 68.0) and not is_traced(tab, -73.0, 73.0)
+  tab.click(css("#yardstick-triangle button"))
+  expect is_traced(tab, 1.0, -190.0) and is_traced(tab, -104.0, -12.0)
+  expect not is_traced(tab, -68.0, 68.0) and not is_traced(tab, -66.0, -95.0)
+  tab.click(css("#yardstick-triangle button"))
+  expect not is_traced(tab, 1.0, -190.0)
+}
+
+test "the player's best is traced where its ink was, and only on its own sheet" {
+  tab = open_tab("/")
+  play(tab, good_turn)
+  expect text_of(tab, "#yardstick-best .cells") == "17,638"
+  places = [-90.0, -60.0, -30.0, 30.0, 60.0].flat_map(x => [(x, -60.0), (x, -15.0), (x, 20.0)])
+  inked = places.map(((x, y)) => helpers.is_inked(tab, x, y))
+  expect inked.has(true) and inked.has(false)
+
+  tab.reload()
+  tab.click(css("#yardstick-best button"))
+  expect places.map(((x, y)) => is_traced(tab, x, y)) == inked
+  tab.click(helpers.sheet("Gate"))
+  expect text_of(tab, "#yardstick-best .cells") == ""
+  expect not places.any(((x, y)) => is_traced(tab, x, y))
+}
