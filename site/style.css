@@ -46,6 +46,17 @@ button:not(.primary, .plain, [role="tab"], :disabled):hover { background: var(--
 .toolbar > button:not(.icon) { flex: 1 }
 .panel { grid-area: panel; display: grid; gap: 1rem; align-content: start }
 
+.notice {
+  padding: 0.7rem 0.9rem 0.8rem;
+  border: 1px solid var(--brass);
+  border-radius: 0.4rem;
+}
+
+.notice h2 { display: flex; gap: 0.5rem; margin: 0 0 0.2rem; font: 600 1.25rem / 1.3 var(--font-heading); color: var(--paper) }
+.notice p { margin: 0; font-size: 0.82rem; color: var(--quiet) }
+.notice footer { display: flex; gap: 0.4rem; margin-top: 0.6rem }
+.notice button { flex: 1 }
+
 #advice {
   display: grid;
   place-items: center;

@@ -7,22 +7,25 @@ import ./gauges { Gauges }
 import ./hand
 import ./help { Help }
 import ./picker { Picker }
+import ./replay
 import ./sliders { Sliders }
 import ./verdict { Stamp, Verdict }
 import ./words
 import ./yardsticks { Yardsticks }
 
-live advice = if hand.forecast is some(after) {
+live advice = if replay.playing is some(watched) {
+  words.commentary(watched.attempt)
+} else if hand.forecast is some(after) {
   words.outlook(game.current, after)
 } else {
   words.advice(game.current)
 }
 
-type Command = flick | stop_aiming | undo | clean_sheet | help
+type Command = flick | stop | undo | clean_sheet | help
 
 const commands: List<shortcuts.Command<Command>> = [
   shortcuts.Command { id: :flick, label: "Flick as the sliders say", keys: "f" },
-  shortcuts.Command { id: :stop_aiming, label: "Stop aiming", keys: "escape" },
+  shortcuts.Command { id: :stop, label: "Stop aiming or watching", keys: "escape" },
   shortcuts.Command { id: :undo, label: "Undo", keys: "u" },
   shortcuts.Command { id: :clean_sheet, label: "Take a clean sheet", keys: "c" },
   shortcuts.Command { id: :help, label: "Show this help", keys: "?" },
@@ -31,9 +34,15 @@ const commands: List<shortcuts.Command<Command>> = [
 var shows_help = false
 
 fn run(command: Command) {
+  // During a replay, a key mustn't change a sheet that the player can't see.
+  if replay.is_on and command != :help {
+    if command == :stop { replay.stop() }
+    return
+  }
+
   match command {
     :flick => hand.flick_as_dialed()
-    :stop_aiming => hand.stop_aiming()
+    :stop => hand.stop_aiming()
     :undo => game.take_back()
     :clean_sheet => game.start_over()
     :help => @shows_help = true
@@ -55,15 +64,21 @@ view Page() {
     <div class="desk">
       <tabs.Panel id="sheets">
         <desk.Paper/>
-        if game.current.is_complete() { <Stamp area={game.current.blot.area}/> }
+        if replay.shown.is_complete() { <Stamp area={replay.shown.blot.area}/> }
       </tabs.Panel>
       <p id="advice" role="status">{@advice}</p>
     </div>
     <div class="panel">
-      <Gauges shown={game.current} forecast={hand.forecast}/>
+      <Gauges shown={replay.shown} forecast={hand.forecast}/>
       <Toolbar/>
-      <Yardsticks area={game.current.blot.area}/>
-      if game.current.is_complete() { <Verdict/> } else { <Sliders/> }
+      <Yardsticks area={replay.shown.blot.area}/>
+      if replay.playing is some(watched) {
+        <replay.Banner watched={watched}/>
+      } else if game.current.is_complete() {
+        <Verdict/>
+      } else {
+        <Sliders/>
+      }
     </div>
     if @shows_help {
       <Help on.close={@shows_help = false}><shortcuts.Sheet commands={commands}/></Help>
@@ -73,10 +88,10 @@ view Page() {
 
 view Toolbar() {
   <div class="toolbar">
-    <button disabled={not game.can_undo} on.click={game.take_back()}>
+    <button disabled={replay.is_on or not game.can_undo} on.click={game.take_back()}>
       <Icon name={icons.undo_2}/>"Undo"
     </button>
-    <button disabled={game.is_clean} on.click={game.start_over()}>
+    <button disabled={replay.is_on or game.is_clean} on.click={game.start_over()}>
       <Icon name={icons.file}/>"Clean sheet"
     </button>
     <button class="icon" aria-label="Help" on.click={@shows_help = true}>

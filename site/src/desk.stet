@@ -1,7 +1,7 @@
 // The canvas, which is painted again whenever something on it changes.
 import browser
-import ./game
 import ./hand
+import ./replay
 import ./rules/outline
 import ./paint/aim
 import ./paint/marks
@@ -12,7 +12,8 @@ import ./yardsticks
 // The canvas has one of its own pixels for each of the screen's.
 var pixels = cells_across
 
-live edge = outline.of(game.current.blot)
+live edge = outline.of(replay.shown.blot)
+live arrow = if replay.is_on { replay.upcoming } else { hand.aim }
 
 fn follow_size(canvas: HTMLCanvasElement) {
   ResizeObserver(
@@ -27,23 +28,26 @@ fn paint(pen: CanvasRenderingContext2D) {
   pen.clear_rect(0, 0, cells_across, cells_across)
   pen.line_join = :round
 
-  lying = game.current.needle()
+  lying = replay.shown.needle()
   marks.ruling(pen)
   if yardsticks.traced is some(traced) { marks.tracing_tint(pen, traced.edge) }
   if hand.forecast is some(after) { aim.forecast(pen, after, @edge) }
-  marks.ink(pen, game.current, @edge)
+  marks.ink(pen, replay.shown, @edge)
   if yardsticks.traced is some(traced) { marks.tracing_border(pen, traced.edge) }
   if hand.forecast is some(after) { things.ghost_needle(pen, after.needle()) }
-  if game.current.flicks.is_empty() and hand.aim is none { aim.invitation(pen, lying) }
-  for pin in game.current.pins { things.pin(pen, pin) }
+  if replay.shown.flicks.is_empty() and hand.can_aim and hand.aim is none {
+    aim.invitation(pen, lying)
+  }
+
+  for pin in replay.shown.pins { things.pin(pen, pin) }
   things.steel_needle(pen, lying)
   if hand.touched is some(place) { aim.touch(pen, lying, place) }
-  if hand.aim is some(tap) { aim.arrow(pen, lying, tap) }
+  if @arrow is some(tap) { aim.arrow(pen, lying, tap) }
 }
 
 pub view Paper() {
   task repaint {
-    restart on @pixels, game.current, hand.touched, hand.aim, yardsticks.traced
+    restart on @pixels, replay.shown, hand.can_aim, hand.touched, @arrow, yardsticks.traced
 
     await next_draw()
     canvas = document.element("canvas#paper")

@@ -1,6 +1,7 @@
 // The sheet that's on the desk, and the player's attempt at it.
 import storage
 import extra/undo { History }
+import ./frames
 import ./rules/attempt { Attempt }
 import ./rules/flick { Flick }
 import ./rules/score { Bests }
@@ -53,11 +54,9 @@ task glide {
 
   var last_frame = await Window.next_frame()
   loop {
-    now = await Window.next_frame()
-
-    // A hidden tab gets no frames, so a long gap counts as a short one.
-    _ = @current.advance(min(now - last_frame, 100.0) / 1000.0)
+    (now, seconds) = await frames.next(last_frame)
     last_frame = now
+    _ = @current.advance(seconds)
     if @current.is_complete() { keep_if_best(@sheet, @current) }
   }
 }

@@ -1,6 +1,7 @@
 // What the player is doing with the pointer and the sliders.
 import ./rules/flick { Flick, Place }
 import ./game
+import ./replay
 import ./rules/paper
 import ./rules/pull { Pull }
 import ./rules/vector { Vector }
@@ -18,12 +19,13 @@ var hovered: Place? = none
 pub var dialed = Flick { place: 100, angle: -90, strength: 50 }
 var is_dialing = false
 
+pub live can_aim = game.current.can_flick() and not replay.is_on
 pub live is_pulling = @grip is not none
 
 // The place on the needle that's held, or that a press would take hold of.
 pub live touched: Place? = if @grip is some(held) {
   held.pull.place
-} else if game.current.can_flick() {
+} else if @can_aim {
   @hovered
 } else {
   none
@@ -32,7 +34,7 @@ pub live touched: Place? = if @grip is some(held) {
 // The flick that's being lined up.
 pub live aim: Flick? = if @grip is some(held) {
   held.pull.flick(game.current.needle())
-} else if @is_dialing and game.current.can_flick() {
+} else if @is_dialing and @can_aim {
   @dialed
 } else {
   none
@@ -47,7 +49,7 @@ fn position(event: PointerEvent) -> Vector {
 }
 
 pub fn press(event: PointerEvent) {
-  if event.button != 0 or @is_pulling or not game.current.can_flick() { return }
+  if event.button != 0 or @is_pulling or not @can_aim { return }
   begun =
     Pull.begin(game.current.needle(), position(event), reach * cells_per_pixel(event)) else return
   @grip = Grip { pointer_id: event.id, pull: begun }
@@ -104,7 +106,7 @@ task let_go_on_blur {
 
 // A key or another finger can change the sheet in the middle of a pull.
 task let_go_when_the_needle_changes {
-  restart on game.sheet, game.current.flicks
+  restart on game.sheet, game.current.flicks, replay.is_on
 
   let_go()
 }

@@ -1,6 +1,7 @@
 // The row of sheets to choose from.
 import widgets/tabs
 import ./game
+import ./replay
 import ./rules/score
 import ./rules/sheets { Sheet }
 import ./verdict { Stars }
@@ -12,7 +13,10 @@ pub view Picker() {
       aria-label="Sheets"
       items={Sheet.all}
       selected={game.sheet}
-      on.select={game.choose(value)}
+      on.select={
+        replay.stop()
+        game.choose(value)
+      }
     >
       view label(sheet) {
         <svg viewBox="90 110 320 270" aria-hidden="true">

@@ -1,5 +1,4 @@
 // Another way to flick, for fine adjustments and for the keyboard.
-import ./game
 import ./hand
 import ./rules/flick { Flick }
 
@@ -33,7 +32,7 @@ pub view Sliders() {
     />
 
     // A button that was really disabled would lose the keyboard's focus at every flick.
-    <button class="primary" aria-disabled={not game.current.can_flick()}>"Flick"</button>
+    <button class="primary" aria-disabled={not hand.can_aim}>"Flick"</button>
   </form>
 }
 

@@ -1,16 +1,3 @@
-section {
-  padding: 0.7rem 0.9rem 0.8rem;
-  border-radius: 0.4rem;
-  background: var(--raised);
-  box-shadow: inset 0 0 0 1px var(--brass);
-}
-
-h2 { display: flex; gap: 0.5rem; margin: 0 0 0.2rem; font: 600 1.25rem / 1.3 var(--font-heading); color: var(--paper) }
-p { margin: 0; font-size: 0.85rem; color: var(--quiet) }
-
-.buttons { display: flex; gap: 0.4rem; margin-top: 0.6rem }
-.buttons button { flex: 1 }
-
 .stars { color: var(--brass); letter-spacing: 0.05em }
 .unearned { color: color-mix(in srgb, var(--quiet) 35%, transparent) }
 

@@ -7,18 +7,18 @@ import ./words
 pub view Verdict() {
   live area = game.current.blot.area
 
-  <section aria-label="Result">
+  <section class="notice" aria-label="Result">
     <h2><Stars earned={score.stars(@area)}/>{words.headline(score.stars(@area))}</h2>
     <p id="against-shapes">{words.against_shapes(@area)}</p>
     if game.best is some(best) {
       <p id="against-best">{words.against_best(game.current, best)}</p>
     }
-    <div class="buttons">
+    <footer>
       <button class="primary" on.click={game.start_over()}>"Try again"</button>
       if Sheet.all.get(Int(game.sheet) + 1) is some(next) {
         <button on.click={game.choose(next)}>"Next sheet"</button>
       }
-    </div>
+    </footer>
   </section>
 }
 

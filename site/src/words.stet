@@ -36,6 +36,15 @@ pub fn advice(shown: Attempt) -> Text {
   "{degrees(half_turn) - turned}° to go. {tips[(shown.flicks.size - 1) % tips.size]}"
 }
 
+// This stands in for advice during a replay.
+pub fn commentary(shown: Attempt) -> Text {
+  if shown.is_complete() {
+    "Can you do it in less than {cells(shown.blot.area)}?"
+  } else {
+    "This is a replay. The red arrow shows each tap."
+  }
+}
+
 // What a flick that's being lined up would do.
 pub fn outlook(before: Attempt, after: Attempt) -> Text {
   if after.is_complete() { return "This flick completes the turn." }

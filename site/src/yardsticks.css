@@ -40,6 +40,24 @@ svg {
   background: var(--paper);
 }
 
+.watch {
+  position: absolute;
+  inset: 0.1rem 0.1rem auto auto;
+  display: grid;
+  place-content: center;
+  width: 1.6rem;
+  height: 1.6rem;
+  padding: 0;
+  border: 1px solid var(--paper);
+  border-radius: 50%;
+  font-size: 0.7rem;
+  background: var(--raised);
+  color: var(--paper);
+}
+
+.watch:hover { background: var(--ink) }
+.watch :global(svg) { width: 0.7rem; height: 0.7rem; fill: currentColor }
+
 path { fill: var(--ink) }
 b { font-size: 0.8rem; color: var(--paper) }
 

@@ -1,6 +1,9 @@
 // The shapes to beat, side by side and to one scale. Any of them can be traced on the paper.
+import icons { Icon }
 import ./game
+import ./replay
 import ./rules/attempt { Attempt }
+import ./rules/flick { Flick }
 import ./rules/shape { Shape }
 import ./words
 
@@ -24,6 +27,14 @@ fn shape_of(yardstick: Yardstick) -> Shape? {
   }
 }
 
+// The flicks that made the shape, if anyone did.
+fn turn_of(yardstick: Yardstick) -> List<Flick>? {
+  match yardstick {
+    :circle | :triangle => none
+    :best => game.best?.flicks
+  }
+}
+
 pub view Yardsticks(area: Int) {
   live side = Yardstick.all.filter_map(yardstick => shape_of(yardstick)?.side).max() else 0.0
 
@@ -32,6 +43,16 @@ pub view Yardsticks(area: Int) {
       <li id="yardstick-{yardstick.name}">
         if shape_of(yardstick) is some(found) {
           <Card yardstick={yardstick} found={found} side={@side} area={area}/>
+          if turn_of(yardstick) is some(flicks) {
+            <button
+              class="plain watch"
+              aria-label="Watch: {yardstick.title}"
+              title="Watch"
+              on.click={replay.play(yardstick.title, flicks)}
+            >
+              <Icon name={icons.play}/>
+            </button>
+          }
         } else {
           <div class="tile vacant">
             <b>{yardstick.title}</b><span>"Finish a turn to set one."</span>

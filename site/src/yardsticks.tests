@@ -43,7 +43,7 @@ test "the player's best is traced where its ink was, and only on its own sheet" 
   expect inked.has(true) and inked.has(false)
 
   tab.reload()
-  tab.click(css("#yardstick-best button"))
+  tab.click(css("#yardstick-best .tile"))
   expect places.map(((x, y)) => is_traced(tab, x, y)) == inked
   tab.click(helpers.sheet("Gate"))
   expect text_of(tab, "#yardstick-best .cells") == ""
