@@ -1,6 +1,7 @@
 import icons { Icon }
 import widgets/shortcuts
 import widgets/tabs
+import widgets/toasts
 import ./desk
 import ./game
 import ./gauges { Gauges }
@@ -83,6 +84,7 @@ view Page() {
     if @shows_help {
       <Help on.close={@shows_help = false}><shortcuts.Sheet commands={commands}/></Help>
     }
+    <toasts.ToastList/>
   </main>
 }
 

@@ -2,6 +2,7 @@
 import ./game
 import ./rules/score
 import ./rules/sheets { Sheet }
+import ./sharing
 import ./words
 
 pub view Verdict() {
@@ -18,6 +19,7 @@ pub view Verdict() {
       if Sheet.all.get(Int(game.sheet) + 1) is some(next) {
         <button on.click={game.choose(next)}>"Next sheet"</button>
       }
+      <button on.click={sharing.copy_link()}>"Copy link"</button>
     </footer>
   </section>
 }

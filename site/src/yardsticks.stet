@@ -5,43 +5,53 @@ import ./replay
 import ./rules/attempt { Attempt }
 import ./rules/flick { Flick }
 import ./rules/shape { Shape }
+import ./sharing
 import ./words
 
 table Yardstick | title: Str {
   circle        | "Circle"
   triangle      | "Triangle"
   best          | "Your best"
+  friend        | "Friend"
 }
 
 var chosen: Yardstick? = none
 
-live best_shape = game.best.map(best => shape.of(Attempt.replay(game.sheet.pins(), best.flicks)))
+// A friend has a card only on the sheet that their link was for.
+live offered =
+  Yardstick.all.filter(yardstick => yardstick != :friend or turn_of(:friend) is not none)
 
-pub live traced: Shape? = if @chosen is some(yardstick) { shape_of(yardstick) } else { none }
+// Drawing these means playing each turn through, so they're kept.
+live shapes = @offered.map(yardstick => (yardstick, shape_of(yardstick)))
 
-fn shape_of(yardstick: Yardstick) -> Shape? {
-  match yardstick {
-    :circle => shape.circle()
-    :triangle => shape.triangle()
-    :best => @best_shape
-  }
-}
+pub live traced = @shapes
+  .filter_map(((yardstick, found)) => if @chosen == yardstick { found } else { none })
+  .first()
 
 // The flicks that made the shape, if anyone did.
 fn turn_of(yardstick: Yardstick) -> List<Flick>? {
   match yardstick {
     :circle | :triangle => none
     :best => game.best?.flicks
+    :friend => if sharing.received?.sheet == game.sheet { sharing.received?.flicks } else { none }
+  }
+}
+
+fn shape_of(yardstick: Yardstick) -> Shape? {
+  match yardstick {
+    :circle => shape.circle()
+    :triangle => shape.triangle()
+    else => shape.of(Attempt.replay(game.sheet.pins(), try turn_of(yardstick)))
   }
 }
 
 pub view Yardsticks(area: Int) {
-  live side = Yardstick.all.filter_map(yardstick => shape_of(yardstick)?.side).max() else 0.0
+  live side = @shapes.filter_map(((_, found)) => found?.side).max() else 0.0
 
   <ul aria-label="Shapes to beat">
-    for yardstick in Yardstick.all {
+    for (yardstick, made) in @shapes key yardstick {
       <li id="yardstick-{yardstick.name}">
-        if shape_of(yardstick) is some(found) {
+        if made is some(found) {
           <Card yardstick={yardstick} found={found} side={@side} area={area}/>
           if turn_of(yardstick) is some(flicks) {
             <button

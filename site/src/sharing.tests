@@ -1,0 +1,37 @@
+import test_tabs { open_tab, wait }
+import ./helpers { good_turn, play, sheet, text_of }
+
+with test_tabs
+
+test "a friend who opens a link sees the turn and can try to beat it, but isn't given its score" {
+  set_time_limit(120s)
+  tab = open_tab("/?from=somewhere#else")
+  play(tab, good_turn)
+  tab.click("Copy link")
+  expect tab.is_visible("Link copied. It replays your turn.")
+  (_, query) = (tab.copied() else "").cut('?')
+  expect query == "turn=first_21.-85.55_8.-173.37_82.123.54_89.9.38_21.-7.29_16.-108.57"
+
+  friend = open_tab("/?{query else ""}", browser: "friend")
+  friend.set_frame_rate(10)
+  expect friend.is_visible("A friend's turn")
+  wait(12s)
+  expect text_of(friend, "#area") == "17,638"
+  friend.click("My turn")
+  expect text_of(friend, "#area") == "0" and text_of(friend, "#yardstick-friend .cells") == "17,638"
+  expect text_of(friend, "#yardstick-best .cells") == ""
+  friend.click(sheet("Gate"))
+  expect text_of(friend, "#yardstick-friend .cells") == ""
+}
+
+test "a link opens the sheet that it was made on" {
+  tab = open_tab("/?turn=gate_26.173.32_16.95.50_34.163.40_78.-103.57_94.0.40_12.78.60")
+  expect text_of(tab, "[aria-selected=true]").starts_with("Gate")
+  expect text_of(tab, "#yardstick-friend .cells") == "17,933"
+}
+
+test "a link that was cut short says so, and the game can still be played" {
+  tab = open_tab("/?turn=first_21.-85.55_8.-17")
+  expect tab.is_visible("That link doesn't hold a whole turn. It may have been cut short.")
+  expect tab.is_visible("Flick")
+}
