@@ -10,6 +10,7 @@ import ./help { Help }
 import ./picker { Picker }
 import ./replay
 import ./sliders { Sliders }
+import ./sound
 import ./verdict { Stamp, Verdict }
 import ./words
 import ./yardsticks { Yardsticks }
@@ -55,7 +56,12 @@ view Page() {
 
   <main
     class="dark"
-    on.keydown={if @listener.press(event, commands) is some(command) { run(command) }}
+    on.pointerdown={if not event.touch { sound.wake() }}
+    on.pointerup={sound.wake()}
+    on.keydown={
+      sound.wake()
+      if @listener.press(event, commands) is some(command) { run(command) }
+    }
   >
     <header>
       <h1>"Turn the Needle Around"</h1>
@@ -96,7 +102,8 @@ view Toolbar() {
     <button disabled={replay.is_on or game.is_clean} on.click={game.start_over()}>
       <Icon name={icons.file}/>"Clean sheet"
     </button>
-    <button class="icon" aria-label="Help" on.click={@shows_help = true}>
+    <sound.Switch/>
+    <button class="icon" aria-label="Help" title="Help" on.click={@shows_help = true}>
       <Icon name={icons.circle_question_mark}/>
     </button>
   </div>

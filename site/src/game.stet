@@ -6,6 +6,7 @@ import ./rules/attempt { Attempt }
 import ./rules/flick { Flick }
 import ./rules/score { Bests }
 import ./rules/sheets { Sheet }
+import ./sound
 
 // Each step back keeps a whole sheet of cells.
 const most_undos = 100
@@ -38,7 +39,7 @@ pub fn choose(chosen: Sheet) {
 pub fn flick(tap: Flick) {
   if not @current.can_flick() { return }
   @history.record(@current)
-  _ = @current.flick(tap)
+  if @current.flick(tap) { sound.tap() }
 }
 
 pub fn take_back() { @history.undo(edit @current) }
@@ -56,9 +57,12 @@ task glide {
   loop {
     (now, seconds) = await frames.next(last_frame)
     last_frame = now
-    _ = @current.advance(seconds)
-    if @current.is_complete() { keep_if_best(@sheet, @current) }
+    sound.knock(@current.advance(seconds))
+    if @current.is_complete() { finish(@sheet, @current) }
   }
 }
 
-fn keep_if_best(played: Sheet, turn: Attempt) { @saved.change(it => it.offer(played, turn)) }
+fn finish(played: Sheet, turn: Attempt) {
+  @saved.change(it => it.offer(played, turn))
+  sound.chime()
+}

@@ -3,6 +3,7 @@ import ./frames
 import ./game
 import ./rules/attempt { Attempt }
 import ./rules/flick { Flick }
+import ./sound
 
 // How long each flick's arrow is shown before the flick is made.
 const pause = 600ms
@@ -30,6 +31,7 @@ pub action play(title: Text, flicks: List<Flick>) {
   for tap in flicks {
     await sleep(pause)
     if edit @playing is some(replay) { _ = replay.attempt.flick(tap) }
+    sound.tap()
     await glide()
   }
 }
@@ -39,7 +41,7 @@ fn glide() {
   while not @shown.is_resting() {
     (now, seconds) = await frames.next(last_frame)
     last_frame = now
-    if edit @playing is some(replay) { _ = replay.attempt.advance(seconds) }
+    if edit @playing is some(replay) { sound.knock(replay.attempt.advance(seconds)) }
   }
 }
 
