@@ -33,9 +33,9 @@ main {
   background: none;
 }
 
-main > header { grid-area: header }
-main > header h1 { margin: 0; font-size: 2rem; line-height: 1.1; color: var(--paper) }
-main > header p { margin: 0.3rem 0 0; color: var(--quiet) }
+main > header { grid-area: header; display: grid; grid-template-columns: 1fr auto auto; gap: 0 0.3rem; align-items: center }
+main > header h1 { margin: 0; font-size: 1.85rem; line-height: 1.1; color: var(--paper) }
+main > header p { grid-column: 1 / -1; margin: 0.3rem 0 0; color: var(--quiet) }
 
 button:not(.primary, .plain, [role="tab"]) { background: var(--raised); box-shadow: inset 0 0 0 1px var(--line) }
 button:not(.primary, .plain, [role="tab"], :disabled):hover { background: var(--line) }
@@ -43,7 +43,7 @@ button:not(.primary, .plain, [role="tab"], :disabled):hover { background: var(--
 .desk { grid-area: desk }
 .desk [role="tabpanel"] { position: relative; container-type: inline-size; margin: 0; padding: 0 }
 .toolbar { display: flex; gap: 0.4rem }
-.toolbar > button:not(.icon) { flex: 1 }
+.toolbar > button { flex: auto }
 .panel { grid-area: panel; display: grid; gap: 1rem; align-content: start }
 
 .notice {
@@ -77,4 +77,7 @@ button:not(.primary, .plain, [role="tab"], :disabled):hover { background: var(--
 
   main > header h1 { font-size: 1.5rem }
   main > header p { font-size: 0.82rem }
+
+  /* A result has to be seen without scrolling past the rest of the panel. */
+  .notice { order: -1 }
 }

@@ -9,6 +9,7 @@ import ./hand
 import ./help { Help }
 import ./picker { Picker }
 import ./replay
+import ./rules/computer
 import ./sliders { Sliders }
 import ./sound
 import ./verdict { Stamp, Verdict }
@@ -63,10 +64,7 @@ view Page() {
       if @listener.press(event, commands) is some(command) { run(command) }
     }
   >
-    <header>
-      <h1>"Turn the Needle Around"</h1>
-      <p>"Make it face backward, and stain as little paper as you can."</p>
-    </header>
+    <Header/>
     <Picker/>
     <div class="desk">
       <tabs.Panel id="sheets">
@@ -102,9 +100,19 @@ view Toolbar() {
     <button disabled={replay.is_on or game.is_clean} on.click={game.start_over()}>
       <Icon name={icons.file}/>"Clean sheet"
     </button>
+    <button on.click={replay.play(:computer, computer.turn(game.sheet))}>
+      <Icon name={icons.play}/>"Show me"
+    </button>
+  </div>
+}
+
+view Header() {
+  <header>
+    <h1>"Turn the Needle Around"</h1>
     <sound.Switch/>
     <button class="icon" aria-label="Help" title="Help" on.click={@shows_help = true}>
       <Icon name={icons.circle_question_mark}/>
     </button>
-  </div>
+    <p>"Make it face backward, and stain as little paper as you can."</p>
+  </header>
 }

@@ -15,6 +15,10 @@ pub view Help(children: view(), on.close) {
       <li>"You're done when the needle rests at least 180° round, and less than 190°."</li>
       <li>"The needle pivots against pins, and stops dead at the edge of the paper."</li>
     </ul>
+    <p>
+      "A finished turn earns a star, with a second for beating the circle and a third for beating "
+      "the triangle. Choose a shape's card to trace it on the paper."
+    </p>
     <h3>"The puzzle"</h3>
     <p>
       "In 1917 Sōichi Kakeya asked how little room a needle needs to turn around. Spinning on the "

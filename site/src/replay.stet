@@ -8,7 +8,13 @@ import ./sound
 // How long each flick's arrow is shown before the flick is made.
 const pause = 600ms
 
-pub data Replay { title: Text, flicks: List<Flick>, attempt: Attempt }
+pub table Maker | title: Str {
+  player        | "Your best turn"
+  friend        | "A friend's turn"
+  computer      | "The computer's turn"
+}
+
+pub data Replay { maker: Maker, flicks: List<Flick>, attempt: Attempt }
 
 pub var playing: Replay? = none
 
@@ -24,10 +30,11 @@ pub live upcoming: Flick? = if @playing is some(replay) and replay.attempt.is_re
   none
 }
 
-pub action play(title: Text, flicks: List<Flick>) {
+pub action play(maker: Maker, flicks: List<Flick>) {
   restart if running
 
-  @playing = Replay { title, flicks, attempt: Attempt(game.sheet.pins()) }
+  @playing = Replay { maker, flicks, attempt: Attempt(game.sheet.pins()) }
+  Window.scroll_into_view("paper")
   for tap in flicks {
     await sleep(pause)
     if edit @playing is some(replay) { _ = replay.attempt.flick(tap) }
@@ -53,13 +60,13 @@ pub fn stop() {
 // This takes the place of the sliders during a replay.
 pub view Banner(watched: Replay) {
   <section class="notice" aria-label="Replay">
-    <h2>{watched.title}</h2>
+    <h2>{watched.maker.title}</h2>
     <p id="replay-progress">
       "Flick {max(1, watched.attempt.flicks.size)} of {watched.flicks.size}. Your own sheet is as you left it."
     </p>
     <footer>
       <button class="primary" on.click={stop()}>"My turn"</button>
-      <button on.click={play(watched.title, watched.flicks)}>"Watch again"</button>
+      <button on.click={play(watched.maker, watched.flicks)}>"Watch again"</button>
     </footer>
   </section>
 }

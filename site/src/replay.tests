@@ -45,3 +45,14 @@ test "Escape and another sheet both end a replay" {
   wait(2s)
   expect text_of(tab, "#area") == "0" and not tab.is_visible("My turn")
 }
+
+test "Show me plays the computer's turn, which doesn't become the player's best" {
+  tab = open_tab("/")
+  tab.set_frame_rate(10)
+  tab.click(sheet("Gate"))
+  expect text_of(tab, "#yardstick-computer .cells") == "16,922"
+  tab.click("Show me")
+  wait(15s)
+  expect tab.is_visible("The computer's turn") and text_of(tab, ".stamp b") == "16,922"
+  expect text_of(tab, "#yardstick-best .cells") == ""
+}

@@ -14,7 +14,7 @@ task open_link {
   @received = notation.read(text)
   if @received is some(turn) {
     game.choose(turn.sheet)
-    replay.play("A friend's turn", turn.flicks)
+    replay.play(:friend, turn.flicks)
   } else {
     toasts.show("That link doesn't hold a whole turn. It may have been cut short.", kind: :warning)
   }

@@ -3,23 +3,25 @@ import icons { Icon }
 import ./game
 import ./replay
 import ./rules/attempt { Attempt }
+import ./rules/computer
 import ./rules/flick { Flick }
 import ./rules/shape { Shape }
 import ./sharing
 import ./words
 
-table Yardstick | title: Str {
-  circle        | "Circle"
-  triangle      | "Triangle"
-  best          | "Your best"
-  friend        | "Friend"
+table Yardstick | title: Str  | maker: replay.Maker? {
+  circle        | "Circle"    | none
+  triangle      | "Triangle"  | none
+  best          | "Your best" | :player
+  friend        | "Friend"    | :friend
+  computer      | "Computer"  | :computer
 }
 
 var chosen: Yardstick? = none
 
-// A friend has a card only on the sheet that their link was for.
-live offered =
-  Yardstick.all.filter(yardstick => yardstick != :friend or turn_of(:friend) is not none)
+// A friend takes the computer's place on the sheet that their link was for.
+live rival: Yardstick = if turn_of(:friend) is none { :computer } else { :friend }
+live offered: List<Yardstick> = [:circle, :triangle, :best, @rival]
 
 // Drawing these means playing each turn through, so they're kept.
 live shapes = @offered.map(yardstick => (yardstick, shape_of(yardstick)))
@@ -33,6 +35,7 @@ fn turn_of(yardstick: Yardstick) -> List<Flick>? {
   match yardstick {
     :circle | :triangle => none
     :best => game.best?.flicks
+    :computer => computer.turn(game.sheet)
     :friend => if sharing.received?.sheet == game.sheet { sharing.received?.flicks } else { none }
   }
 }
@@ -53,12 +56,12 @@ pub view Yardsticks(area: Int) {
       <li id="yardstick-{yardstick.name}">
         if made is some(found) {
           <Card yardstick={yardstick} found={found} side={@side} area={area}/>
-          if turn_of(yardstick) is some(flicks) {
+          if yardstick.maker is some(maker) and turn_of(yardstick) is some(flicks) {
             <button
               class="plain watch"
               aria-label="Watch: {yardstick.title}"
               title="Watch"
-              on.click={replay.play(yardstick.title, flicks)}
+              on.click={replay.play(maker, flicks)}
             >
               <Icon name={icons.play}/>
             </button>

@@ -17,10 +17,10 @@ const resting_speed = 1.0
 // That of a thin rod whose mass is 1.
 const inertia = needle.length * needle.length / 12.0
 
-// No part of the needle goes further than this in a step, so it can't jump over a pin.
+// The needle coasts no further than this before it looks for pins, so it can't jump over one.
 const stride = 1.0
 
-// The strongest flick takes about 450 steps, so this only makes it plain that a glide ends.
+// The longest glides take about half as many steps, so this only makes it plain that they end.
 const most_steps = 2000
 
 // `time` counts from the flick, and `knock` is the speed that was just lost to a pin.

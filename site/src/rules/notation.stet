@@ -22,13 +22,17 @@ pub fn read(text: Str) -> Turn? {
 
 fn parse(text: Str) -> Turn? {
   (name, some(rest)) = text.cut('_') else return none
+  Turn { sheet: try Sheet.from_name(name), flicks: try parse_flicks(rest) }
+}
+
+pub fn parse_flicks(text: Str) -> List<Flick>? {
   var flicks = List<Flick>()
-  for part in rest.split('_') {
+  for part in text.split('_') {
     if flicks.size == most_flicks { return none }
     flicks.push(try parse_flick(part))
   }
 
-  Turn { sheet: try Sheet.from_name(name), flicks }
+  flicks
 }
 
 fn parse_flick(text: Str) -> Flick? {
