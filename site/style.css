@@ -25,11 +25,11 @@ main {
   grid-template:
     "desk header" auto
     "desk picker" auto
-    "desk panel" 1fr / minmax(20rem, min(100dvh - 4.75rem, 62rem)) 25rem;
-  gap: 0.9rem 2.5rem;
+    "desk panel" 1fr / minmax(15rem, min(100dvh - 4.75rem, 62rem)) minmax(21rem, 25rem);
+  gap: 0.9rem min(3vw, 2.5rem);
   place-content: center;
   min-height: 100dvh;
-  padding: 1.25rem 1.5rem 0.5rem;
+  padding: 1.25rem min(2vw, 1.5rem) 0.5rem;
   background: none;
 }
 
@@ -40,7 +40,7 @@ main > header p { grid-column: 1 / -1; margin: 0.3rem 0 0; color: var(--quiet) }
 button:not(.primary, .plain, [role="tab"]) { background: var(--raised); box-shadow: inset 0 0 0 1px var(--line) }
 button:not(.primary, .plain, [role="tab"], :disabled):hover { background: var(--line) }
 
-.desk { grid-area: desk }
+.desk { grid-area: desk; position: sticky; top: 0.5rem; align-self: start }
 .desk [role="tabpanel"] { position: relative; container-type: inline-size; margin: 0; padding: 0 }
 .toolbar { display: flex; gap: 0.4rem }
 .toolbar > button { flex: auto }
@@ -57,7 +57,14 @@ button:not(.primary, .plain, [role="tab"], :disabled):hover { background: var(--
 .notice footer { display: flex; gap: 0.4rem; margin-top: 0.6rem }
 .notice button { flex: 1 }
 
+dialog, .toast { --border: var(--line); border-color: var(--line); background: var(--raised) }
+dialog { width: 38rem }
+dialog :is(h2, h3) { font-family: var(--font-heading); font-size: 1.2rem; color: var(--paper) }
+dialog h2 { font-size: 1.5rem }
+dialog :is(p, li) { color: inherit }
+
 #advice {
+  position: relative;
   display: grid;
   place-items: center;
   min-height: 3rem;
@@ -67,14 +74,15 @@ button:not(.primary, .plain, [role="tab"], :disabled):hover { background: var(--
   color: var(--paper);
 }
 
-@media (max-width: 56rem) {
+@media (max-width: 40rem), (orientation: portrait) {
   main {
-    grid-template: "header" "picker" "desk" "panel" / minmax(0, 36rem);
+    grid-template: "header" "picker" "desk" "panel" / minmax(0, 38rem);
     gap: 0.5rem;
     align-content: start;
     padding: 0.75rem 0.6rem 2rem;
   }
 
+  .desk { position: static }
   main > header h1 { font-size: 1.5rem }
   main > header p { font-size: 0.82rem }
 

@@ -89,3 +89,12 @@ test "a gliding needle can't be taken hold of" {
   wait(2s)
   expect text_of(tab, "#area") == "313" and text_of(tab, "#flicks") == "cells, in 1 flick"
 }
+
+test "the whole paper is on the screen, and nothing runs off the side" {
+  (width, height) = each((340, 640), (667, 375), (820, 1180), (1024, 700), (1920, 1080))
+  tab = open_tab("/")
+  tab.resize(width, height)
+  paper = tab.bounding_box(canvas())
+  expect (paper.width - paper.height).abs() < 1.0 and paper.y + paper.height <= F64(height)
+  expect not tab.overflows_horizontally(css("html"))
+}

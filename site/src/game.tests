@@ -48,8 +48,8 @@ test "each sheet has its own pins, ink and Undo" {
   drag(tab, (100.0, 0.0), (100.0, 109.0))
   expect text_of(tab, "#turned") != "84°" and text_of(tab, "#turned") != "0°"
 
-  tab.click(sheet("Three pins"))
-  tab.click(sheet("Three pins"))
+  tab.click(sheet("Trio"))
+  tab.click(sheet("Trio"))
   expect text_of(tab, "#area") == "313" and tab.is_enabled("Undo")
 }
 

@@ -56,7 +56,7 @@ pub fn outlook(before: Attempt, after: Attempt) -> Text {
 // How the ink so far stands against a shape's area.
 pub fn gap(area: Int, other: Int) -> Text {
   if area == other { return "level" }
-  "{(area - other).abs().with_commas()} {if area < other { "to spare" } else { "over" }}"
+  "{(area - other).abs().with_commas()} {if area < other { "under" } else { "over" }}"
 }
 
 pub table headline(stars: Int) -> Str {

@@ -8,7 +8,7 @@ ul {
   list-style: none;
 }
 
-li { position: relative; display: grid; margin: 0 }
+li { position: relative; display: grid; grid-template-columns: 100%; margin: 0 }
 
 .tile {
   display: grid;
@@ -66,3 +66,14 @@ b { font-size: 0.8rem; color: var(--paper) }
 .gap { font-size: 0.7rem; white-space: nowrap }
 .over .bar span { background: var(--red) }
 .over .gap { color: var(--red) }
+
+/* A tall window has room for larger pictures, two by two. */
+@media (min-width: 40rem) and (min-height: 52rem) and (orientation: landscape) {
+  ul { grid-auto-flow: row; grid-auto-rows: 1fr; grid-template-columns: 1fr 1fr }
+  svg { height: clamp(4.6rem, 50dvh - 20.5rem, 10rem) }
+}
+
+/* On a phone, the sliders come first, so that they're on the screen with the paper. */
+@media (max-width: 40rem), (orientation: portrait) {
+  ul { order: 1 }
+}

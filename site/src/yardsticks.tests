@@ -8,17 +8,17 @@ fn is_traced(tab: BrowserTab, x: F64, y: F64) -> Bool {
   color.a > 40 and color.r > color.b + 100
 }
 
-test "each shape says how much ink is left to spare, or how much too much there is" {
+test "each shape says how far under or over it the ink is" {
   tab = open_tab("/")
   expect text_of(tab, "#yardstick-best span") == "Finish a turn to set one."
   dial(tab, 50, 0, 50)
-  expect text_of(tab, "#yardstick-circle .gap") == "31,103 to spare"
-  expect text_of(tab, "#yardstick-triangle .gap") == "22,781 to spare"
+  expect text_of(tab, "#yardstick-circle .gap") == "31,103 under"
+  expect text_of(tab, "#yardstick-triangle .gap") == "22,781 under"
 
   // This shove goes 117 cells, which adds 117 rows of 201 to the first 313.
   dial(tab, 50, 90, 51)
   expect text_of(tab, "#area") == "23,830"
-  expect text_of(tab, "#yardstick-circle .gap") == "7,586 to spare"
+  expect text_of(tab, "#yardstick-circle .gap") == "7,586 under"
   expect text_of(tab, ".over .gap").starts_with("736 over")
   expect tab.attribute(css("#yardstick-circle .bar span"), "style") == "width: 75%;"
 }

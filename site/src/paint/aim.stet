@@ -3,12 +3,10 @@ import browser
 import ../rules/attempt { Attempt }
 import ../rules/flick { Flick, Place }
 import ../rules/needle { Needle }
-import ./strokes { circle, face, fill, line, stroke }
+import ./strokes { circle, face, fill, line, red, stroke }
 import ../rules/outline
 import ../rules/pull
 import ../rules/vector { Vector }
-
-const red = "#cf3f22"
 
 pub fn touch(pen: CanvasRenderingContext2D, lying: Needle, place: Place) {
   circle(pen, lying.along(flick.offset_of(place)), 5.0)
@@ -46,7 +44,7 @@ pub fn invitation(pen: CanvasRenderingContext2D, lying: Needle) {
   pen.set_line_dash([3.0, 4.0])
   line(pen, held + Vector { y: 10.0 }, pulled)
   stroke(pen, red, 1.0)
-  pen.set_line_dash([0.0; 0])
+  pen.set_line_dash(List<F64>())
   circle(pen, pulled, 3.5)
   fill(pen, red)
 

@@ -32,10 +32,12 @@ pub fn ink(pen: CanvasRenderingContext2D, shown: Attempt, edge: Str) {
     stroke(pen, "rgb(10 16 64 / 0.38)", 0.5)
   }
 
-  // Ink is darkest at its edge, where it dries last.
-  pen.stroke_style = "rgb(20 30 96 / 0.85)"
-  pen.line_width = 0.7
-  pen.stroke(shape)
+  // Ink bleeds a little into the paper, and is darkest at its edge, where it dries last.
+  for (color, width) in [("rgb(36 62 150 / 0.2)", 2.2), ("rgb(22 36 108 / 0.55)", 1.0)] {
+    pen.stroke_style = color
+    pen.line_width = width
+    pen.stroke(shape)
+  }
 }
 
 // A shape to stay inside. Its tint goes under the ink, and its border over it.

@@ -3,6 +3,9 @@ import browser
 import math { tau }
 import ../rules/vector { Vector }
 
+// The color of whatever has yet to happen.
+pub const red = "#cf3f22"
+
 pub fn line(pen: CanvasRenderingContext2D, from: Vector, to: Vector) {
   pen.move_to(from.x, from.y)
   pen.line_to(to.x, to.y)

@@ -3,7 +3,7 @@ import browser
 import math
 import ../rules/glide { pin_radius }
 import ../rules/needle { Needle, half_length }
-import ./strokes { circle, face, fill, stroke }
+import ./strokes { circle, face, fill, red, stroke }
 import ../rules/vector { Vector }
 
 const shadow = "rgb(40 28 10 / 0.28)"
@@ -51,7 +51,7 @@ pub fn ghost_needle(pen: CanvasRenderingContext2D, lying: Needle) {
   trace_needle(pen)
   pen.fill_style = "rgb(255 246 232 / 0.75)"
   pen.fill()
-  stroke(pen, "#cf3f22", 0.7)
+  stroke(pen, red, 0.7)
   pen.restore()
 }
 

@@ -3,7 +3,7 @@ import ./paper
 import ./vector { Vector }
 
 pub table Sheet | title: Str {
-  first         | "Three pins"
+  first         | "Trio"
   gate          | "Gate"
   posts         | "Posts"
   alley         | "Alley"
