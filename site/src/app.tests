@@ -1,4 +1,4 @@
-import test_tabs { css, open_tab, wait }
+import test_tabs { BrowserTab, css, open_tab, wait }
 import ./helpers { canvas, drag, in_pixels, is_inked, point, pull, text_of }
 
 with test_tabs
@@ -97,4 +97,37 @@ test "the whole paper is on the screen, and nothing runs off the side" {
   paper = tab.bounding_box(canvas())
   expect (paper.width - paper.height).abs() < 1.0 and paper.y + paper.height <= F64(height)
   expect not tab.overflows_horizontally(css("html"))
+}
+
+fn is_solid(tab: BrowserTab, x: F64, y: F64) -> Bool {
+  color = tab.color_at(canvas(), in_pixels(tab, x), in_pixels(tab, y))
+  color.a > 150 and color.r > 110
+}
+
+test "the ghost is drawn where the needle then comes to rest" {
+  tab = open_tab("/")
+  expect is_solid(tab, -60.0, 0.0) and not is_solid(tab, -60.0, -72.0)
+  pull(tab, (0.0, 0.0), (0.0, 70.0))
+
+  // A strength of 40 shoves it 72 cells.
+  expect is_solid(tab, -60.0, 0.0) and is_solid(tab, -60.0, -72.0)
+  expect not is_solid(tab, -60.0, -60.0)
+  tab.pointer_up()
+  wait(2s)
+  expect is_solid(tab, -60.0, -72.0) and not is_solid(tab, -60.0, 0.0)
+}
+
+test "saved bests that are damaged don't stop the game" {
+  tab = open_tab("/")
+  tab.store(:local, "bests", each("nonsense", `{"by_sheet":{"first":{"area":0,"flicks":[]}}}`))
+  tab.reload()
+  drag(tab, (0.0, 0.0), (-85.0, 0.0))
+  expect text_of(tab, "#area") == "313"
+}
+
+test "nothing that's pressed at random breaks the page" {
+  set_time_limit(120s)
+  tab = open_tab("/")
+  tab.set_frame_rate(10)
+  tab.run_random_steps(80)
 }

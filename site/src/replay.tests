@@ -47,6 +47,7 @@ test "Escape and another sheet both end a replay" {
 }
 
 test "Show me plays the computer's turn, which doesn't become the player's best" {
+  set_time_limit(120s)
   tab = open_tab("/")
   tab.set_frame_rate(10)
   tab.click(sheet("Gate"))

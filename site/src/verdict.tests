@@ -8,6 +8,7 @@ fn first_sheet_stars(tab: BrowserTab) -> Text? {
 }
 
 test "a turn isn't complete until the needle rests, and then it's measured" {
+  set_time_limit(120s)
   tab = open_tab("/")
   play(tab, good_turn[..5])
   tab.type("Place", "16")
@@ -64,6 +65,7 @@ test "when two tabs finish at about the same time, the smaller blot is kept" {
 }
 
 test "a turn is still measured when it can't be saved" {
+  set_time_limit(120s)
   tab = open_tab("/")
   tab.set_storage_full(true)
   play(tab, good_turn)

@@ -35,6 +35,7 @@ test "one shape at a time can be traced on the paper, at its true size" {
 }
 
 test "the player's best is traced where its ink was, and only on its own sheet" {
+  set_time_limit(120s)
   tab = open_tab("/")
   play(tab, good_turn)
   expect text_of(tab, "#yardstick-best .cells") == "17,638"

@@ -1,3 +1,5 @@
+import ./sheets
+
 // With no pins, a tap across the point turns the needle by 0.019337° times its strength squared.
 fn swing(strength: flick.Strength) -> Flick { Flick { place: 100, angle: 90, strength } }
 fn swing_back(strength: flick.Strength) -> Flick { Flick { place: 100, angle: -90, strength } }
@@ -57,4 +59,21 @@ test "the frame rate makes no difference to the blot" {
   _ = attempt.flick(swing(90))
   while not attempt.is_resting() { _ = attempt.advance(frame) }
   expect attempt.blot == Attempt.replay(pins, [swing(90)]).blot
+}
+
+test "whatever the flicks, every cell under the needle's path has ink on it" (
+  sheet: sheets.Sheet,
+  taps: [Flick; 2],
+) {
+  attempt = Attempt.replay(sheet.pins(), taps)
+  for step in attempt.route[..attempt.reached] {
+    (eye, point) = (step.needle.eye.position(), step.needle.point.position())
+    for sixteenth in 0..=16 {
+      at = eye + (point - eye) * (F64(sixteenth) / 16.0)
+      expect attempt.blot.has(
+        at.x.floor().to_int_clamped(0, 499),
+        at.y.floor().to_int_clamped(0, 499),
+      )
+    }
+  }
 }

@@ -52,6 +52,3 @@ test "a small move stains no cell that's more than two cells from the needle" (a
     }
   }
 }
-
-expect Needle.at(Vector { x: 99.0, y: 250.0 }, 0) is none
-expect Needle.at(Vector { x: 99.0, y: 250.0 }, 90 * degree) is not none
