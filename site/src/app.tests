@@ -1,5 +1,5 @@
 import test_tabs { BrowserTab, css, open_tab, wait }
-import ./helpers { canvas, drag, in_pixels, is_inked, point, pull, text_of }
+import ./helpers { canvas, drag, has_arrow, in_pixels, is_inked, point, pull, text_of }
 
 with test_tabs
 
@@ -130,4 +130,11 @@ test "nothing that's pressed at random breaks the page" {
   tab = open_tab("/")
   tab.set_frame_rate(10)
   tab.run_random_steps(80)
+}
+
+test "the arrow reaches from the needle back to the pointer" {
+  tab = open_tab("/")
+  pull(tab, (-50.0, 0.0), (-110.0, 80.0))
+  expect has_arrow(tab, -110.0, 80.0) and has_arrow(tab, -80.0, 40.0)
+  expect not has_arrow(tab, -122.0, 96.0) and not has_arrow(tab, -20.0, -40.0)
 }

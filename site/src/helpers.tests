@@ -57,3 +57,8 @@ pub fn play(tab: BrowserTab, turn: [(Int, Int, Int)]) {
   tab.set_frame_rate(10)
   for (place, angle, strength) in turn { dial(tab, place, angle, strength) }
 }
+
+pub fn has_arrow(tab: BrowserTab, x: F64, y: F64) -> Bool {
+  color = tab.color_at(canvas(), in_pixels(tab, x), in_pixels(tab, y))
+  color.a == 255 and color.r > color.g + 120
+}

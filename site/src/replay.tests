@@ -1,5 +1,5 @@
 import test_tabs { BrowserTab, open_tab, wait }
-import ./helpers { dial, drag, good_turn, play, sheet, text_of }
+import ./helpers { dial, drag, good_turn, has_arrow, play, sheet, text_of }
 
 with test_tabs
 
@@ -56,4 +56,14 @@ test "Show me plays the computer's turn, which doesn't become the player's best"
   wait(15s)
   expect tab.is_visible("The computer's turn") and text_of(tab, ".stamp b") == "16,922"
   expect text_of(tab, "#yardstick-best .cells") == ""
+}
+
+test "a replay shows each flick's arrow before it's made" {
+  tab = open_tab("/")
+  tab.click("Show me")
+
+  // The first flick is 62 cells from the middle, at -40°, and its arrow is 79 cells long.
+  expect has_arrow(tab, 1.5, 50.8)
+  wait(800ms)
+  expect not has_arrow(tab, 1.5, 50.8)
 }

@@ -47,3 +47,23 @@ test "the help opens and closes, and its keys don't reach the needle meanwhile" 
   wait(2s)
   expect tab.count(role(:dialog)) == 0 and text_of(tab, "#area") == "0"
 }
+
+test "a forecast charges only for fresh paper" {
+  tab = open_tab("/")
+  dial(tab, 50, 0, 50)
+  tab.type("Angle", "180")
+  tab.type("Strength", "40")
+  expect text_of(tab, "#next-area") == "+0" and text_of(tab, "#advice") == "This flick is free."
+
+  // Sliding back 162 cells goes 49½ past where the needle began.
+  tab.type("Strength", "60")
+  expect text_of(tab, "#next-area") == "+50"
+}
+
+test "the dial's arc is as long as the turn, and goes the same way" {
+  tab = open_tab("/")
+  (place, angle, mirror) = each((100, -90, "scale(1 -1)"), (0, -90, "scale(1 1)"))
+  dial(tab, place, angle, 40)
+  expect tab.attribute(css(".gauges g"), "transform") == mirror
+  expect (tab.attribute(css(".swept"), "stroke-dasharray") else "").starts_with("30.9")
+}

@@ -50,3 +50,14 @@ test "the player's best is traced where its ink was, and only on its own sheet" 
   expect text_of(tab, "#yardstick-best .cells") == ""
   expect not places.any(((x, y)) => is_traced(tab, x, y))
 }
+
+test "the cards share one scale, at which the widest shape just fits" {
+  tab = open_tab("/")
+  sides = ["circle", "triangle", "computer"].map(name => {
+    view_box = tab.attribute(css("#yardstick-{name} .tile svg"), "viewBox") else ""
+    view_box.words().list().last()?.to_float() else 0.0
+  })
+
+  // The triangle is 231 cells wide, and the computer's blot is taller than that.
+  expect sides[0] == sides[1] == sides[2] and 231.0 < sides[0] < 500.0
+}
