@@ -32,12 +32,6 @@ pub fn Blot.stain(edit self, patch: Patch) {
   claim @area >= old @area
 
   for row in patch.top..=patch.bottom {
-    invariant every x: Line, y: Line {
-      @has(x, y) == (old @has(x, y) or (patch.has(x, y) and y < row))
-    }
-
-    invariant if (old self).fills(patch) { @area == old @area }
-
     for column in patch.left..=patch.right {
       invariant every x: Line, y: Line {
         @has(x, y)

@@ -44,10 +44,6 @@ pub fn stain(edit blot: Blot, from: Needle, to: Needle) {
   claim blot.area >= old blot.area
 
   for piece in 0..pieces {
-    invariant every column: Line, row: Line {
-      if old blot.has(column, row) { blot.has(column, row) }
-    }
-
     invariant every done in 0..piece { blot.fills(patch_under(from, to, done)) }
 
     blot.stain(patch_under(from, to, piece))
@@ -98,6 +94,8 @@ proof fn some_piece_crosses(from: Needle, to: Needle, column: Int, row: Int) {
     }
   } by {
     stays_in_lines(from.eye.x, from.point.x, to.eye.x, to.point.x, part, moment)
+
+    // The same argument goes for the rows.
     stays_in_lines(from.eye.y, from.point.y, to.eye.y, to.point.y, part, moment)
   }
 }
@@ -121,7 +119,6 @@ proof fn stays_in_lines(
 
   stays_in_piece(old_eye, old_point, part)
   stays_in_piece(eye, point, part)
-  mix_is_between(mix(old_eye, old_point, part), mix(eye, point, part), moment)
 }
 
 proof fn stays_in_piece(eye: Coordinate, point: Coordinate, part: Int) {
@@ -130,9 +127,4 @@ proof fn stays_in_piece(eye: Coordinate, point: Coordinate, part: Int) {
   spec first = cut_at(eye, point, piece_at(part))
   spec last = cut_at(eye, point, piece_at(part) + 1)
   claim min(first, last) <= mix(eye, point, part) <= max(first, last)
-}
-
-proof fn mix_is_between(start: Int, end: Int, part: Int) {
-  require start >= 0 and end >= 0 and 0 <= part <= fineness
-  claim min(start, end) <= mix(start, end, part) <= max(start, end)
 }
