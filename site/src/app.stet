@@ -2,6 +2,7 @@ import icons { Icon }
 import widgets/shortcuts
 import widgets/tabs
 import widgets/toasts
+import widgets/tooltips
 import ./desk
 import ./game
 import ./gauges { Gauges }
@@ -89,6 +90,7 @@ view Page() {
       <Help on.close={@shows_help = false}><shortcuts.Sheet commands={commands}/></Help>
     }
     <toasts.ToastList/>
+    <tooltips.Tooltips/>
   </main>
 }
 
@@ -110,7 +112,7 @@ view Header() {
   <header>
     <h1>"Turn the Needle Around"</h1>
     <sound.Switch/>
-    <button class="icon" aria-label="Help" title="Help" on.click={@shows_help = true}>
+    <button class="icon" aria-label="Help" data-tip="Help" on.click={@shows_help = true}>
       <Icon name={icons.circle_question_mark}/>
     </button>
     <p>"Make it face backward, and stain as little paper as you can."</p>

@@ -59,7 +59,7 @@ pub view Switch() {
   <button
     class="icon"
     aria-label="Mute"
-    title="Mute"
+    data-tip="Mute"
     aria-pressed={@is_muted.value}
     on.click={@is_muted.set(not @is_muted.value)}
   >

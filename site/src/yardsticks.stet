@@ -60,7 +60,7 @@ pub view Yardsticks(area: Int) {
             <button
               class="plain watch"
               aria-label="Watch: {yardstick.title}"
-              title="Watch"
+              data-tip="Watch"
               on.click={replay.play(maker, flicks)}
             >
               <Icon name={icons.play}/>
@@ -80,7 +80,7 @@ view Card(yardstick: Yardstick, found: Shape, side: F64, area: Int) {
   <button
     class="plain tile"
     class.over={area > found.area}
-    title="Trace this shape on the paper"
+    data-tip="Trace this shape on the paper"
     aria-pressed={@chosen == yardstick}
     on.click={@chosen = if @chosen == yardstick { none } else { yardstick }}
   >
