@@ -30,6 +30,15 @@ pub type Attempt {
   // One way less the other is exactly how far the needle has turned from where it began.
   claim @clockwise - @counterclockwise == @route[@reached].needle.heading - @route[0].needle.heading
   claim @clockwise >= 0 and @counterclockwise >= 0
+  // Each total has just the moves that went its way, so the two can't grow alike.
+  claim @clockwise == turning(@route[..=@reached], 1)
+  claim @counterclockwise == turning(@route[..=@reached], -1)
+
+// How far the needle turns one way along a route. `way` is 1 for clockwise, and -1 for the other.
+pub spec fn turning(route: [Step], way: Int) -> Int {
+  [.., from, to] = route else return 0
+  turning(route[..route.size - 1], way) + max(0, way * (to.needle.heading - from.needle.heading))
+}
 
 pub fn Attempt.new(pins: [Vector]) -> Attempt {
   claim result.is_resting() and result.rotation() == 0 and result.blot.area == 0
@@ -78,6 +87,14 @@ pub fn Attempt.flick(edit self, tap: Flick) -> Bool {
   claim if result { @flicks == old @flicks + [tap] } else { identical(self, old self) }
   claim identical(@blot, old @blot) and @needle() == old @needle()
 
+  // The route so far is kept, and the glide is added to its end.
+  claim if result {
+    identical(@route, old @route + glide.path(old @needle(), tap, @pins))
+  }
+
+  claim @reached == old @reached and identical(@pins, old @pins)
+  claim if result { @seconds_gliding == 0.0 }
+
   if not @can_flick() { return false }
   @route.append(glide.path(@needle(), tap, @pins))
   @flicks.push(tap)
@@ -89,6 +106,11 @@ pub fn Attempt.flick(edit self, tap: Flick) -> Bool {
 pub fn Attempt.advance(edit self, seconds: F64) -> F64 {
   claim identical(@route, old @route) and @reached >= old @reached
   claim @blot.area >= old @blot.area
+
+  // It takes every step that has come due, and no other.
+  claim identical(@seconds_gliding, old @seconds_gliding + seconds)
+  claim every i in old @reached..@reached { @route[i + 1].time <= @seconds_gliding }
+  claim @is_resting() or not (@route[@reached + 1].time <= @seconds_gliding)
 
   @seconds_gliding += seconds
   var knock = 0.0

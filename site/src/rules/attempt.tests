@@ -33,6 +33,18 @@ test "backward rotation is subtracted" {
   expect degrees(attempt.rotation()) == 18 and not attempt.is_complete()
 }
 
+test "each total has only the rotation that went its way" {
+  one_way = Attempt.replay([], [swing(72), swing(30)])
+  expect one_way.counterclockwise == 0 and degrees(one_way.clockwise) == 117
+
+  // Each swing is 30.94°.
+  rocked = Attempt.replay([], [swing(40), swing_back(40), swing(40), swing_back(40), swing(40)])
+  expect degrees(rocked.clockwise) == 92 and degrees(rocked.counterclockwise) == 61
+
+  slid = Attempt.replay([], [Flick { place: 50, angle: 0, strength: 50 }])
+  expect slid.clockwise == 0 and slid.counterclockwise == 0
+}
+
 test "a turn and a half faces backward, but isn't half a turn" {
   attempt = Attempt.replay([], [swing(100), swing(100), swing(90)])
   expect degrees(attempt.rotation()) == 543 and not attempt.is_complete()
