@@ -1,5 +1,5 @@
 // Where the needle lies.
-import ./paper { Spot }
+import ./paper { Coordinate, Spot }
 import ./vector { Vector }
 
 // In cells.
@@ -12,13 +12,37 @@ pub const degree = 1000
 // The heading is measured clockwise from pointing right. It never wraps around, so it tells a
 // needle that has turned once from one that hasn't turned.
 pub type Needle { pub readonly eye: Spot, pub readonly point: Spot, pub readonly heading: Int }
+  // The ends are 200 cells apart, and lie the way that the heading says.
+  claim spans(@eye.x, @point.x, to_radians(@heading).cos())
+  claim spans(@eye.y, @point.y, to_radians(@heading).sin())
+
+// Whether two coordinates are this share of 200 cells apart, give or take a rounding of each.
+pub spec fn spans(eye: Coordinate, point: Coordinate, share: F64) -> Bool {
+  (F64(point) - F64(eye) - 200.0 * 256.0 * share).abs() <= 1.5
+}
 
 // Returns none if either end would be off the paper.
 pub fn Needle.at(center: Vector, heading: Int) -> Needle? {
   claim if result is some(needle) { needle.heading == heading }
 
   half = Vector.at_angle(to_radians(heading)) * half_length
-  Needle { eye: try Spot.nearest(center - half), point: try Spot.nearest(center + half), heading }
+  (eye, point) = (try Spot.nearest(center - half), try Spot.nearest(center + half))
+  proof {
+    rounded_ends_span(center.x, to_radians(heading).cos(), eye.x, point.x)
+    rounded_ends_span(center.y, to_radians(heading).sin(), eye.y, point.y)
+  }
+
+  Needle { eye, point, heading }
+}
+
+proof fn rounded_ends_span(center: F64, share: F64, eye: Coordinate, point: Coordinate) {
+  require paper.rounds_to(center - share * half_length, eye)
+  require paper.rounds_to(center + share * half_length, point)
+  claim spans(eye, point, share)
+
+  prove center.abs() <= 1000.0
+  prove (share * half_length).abs() <= 1000.0
+  prove share.abs() <= 11.0
 }
 
 pub fn to_radians(heading: Int) -> F64 { (F64(heading) / F64(degree)).to_radians() }

@@ -18,10 +18,18 @@ pub data Spot { x: Coordinate, y: Coordinate }
 
 // Returns none if the position is off the paper.
 pub fn Spot.nearest(position: Vector) -> Spot? {
+  claim if result is some(spot) { rounds_to(position.x, spot.x) and rounds_to(position.y, spot.y) }
+
   Spot { x: try to_coordinate(position.x), y: try to_coordinate(position.y) }
 }
 
+pub spec fn rounds_to(cells: F64, coordinate: Coordinate) -> Bool {
+  -1.0 <= cells <= 501.0 and (F64(coordinate) - cells * 256.0).abs() <= 0.51
+}
+
 fn to_coordinate(cells: F64) -> Coordinate? {
+  claim if result is some(coordinate) { rounds_to(cells, coordinate) }
+
   Coordinate.of(try (cells * F64(units_per_cell)).round().to_int())
 }
 
