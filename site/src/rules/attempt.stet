@@ -25,6 +25,9 @@ pub type Attempt {
   seconds_gliding: F64 = 0.0,
 }
   claim 0 <= @reached < @route.size
+  // The needle begins pointing right, and never jumps.
+  claim @route[0].needle.heading == 0
+  claim every i in 0..@route.size - 1 { glide.is_short(@route[i].needle, @route[i + 1].needle) }
   // Ink covers the whole sweep of every move so far.
   claim every i in 0..@reached { sweep.covers(@blot, @route[i].needle, @route[i + 1].needle) }
   // One way less the other is exactly how far the needle has turned from where it began.
@@ -139,4 +142,29 @@ fn Attempt.take_step(edit self) {
   @clockwise += max(0, to.heading - from.heading)
   @counterclockwise += max(0, from.heading - to.heading)
   @reached += 1
+}
+
+// There's no cheap way round. A complete turn has faced every way between forward and backward, to
+// within 3°, and left ink under the whole needle there.
+pub proof fn skips_no_heading(turn: Attempt, heading: Int) {
+  require turn.is_complete() and 0 <= heading <= 180_000
+  claim any i in 0..turn.reached {
+    (turn.route[i].needle.heading.abs() - heading).abs() <= 3_000
+      and sweep.covers(turn.blot, turn.route[i].needle, turn.route[i + 1].needle)
+  }
+
+  comes_near(turn, heading, turn.reached)
+}
+
+proof fn comes_near(turn: Attempt, heading: Int, until: Int) {
+  require 0 < until <= turn.reached and 0 <= heading <= turn.route[until].needle.heading.abs()
+  claim any i in 0..until {
+    (turn.route[i].needle.heading.abs() - heading).abs() <= 3_000
+  }
+
+  prove glide.is_short(turn.route[until - 1].needle, turn.route[until].needle)
+
+  if until > 1 and heading <= turn.route[until - 1].needle.heading.abs() {
+    comes_near(turn, heading, until - 1)
+  }
 }

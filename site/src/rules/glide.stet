@@ -4,6 +4,7 @@
 // about one pivot. Friction slows it steadily, and a pin takes away the motion that goes into it.
 import ./flick { Flick }
 import ./needle { Needle, half_length }
+import ./paper { Spot }
 import ./vector { Vector }
 
 // Distances are in cells, and times in seconds.
@@ -19,6 +20,10 @@ const inertia = needle.length * needle.length / 12.0
 
 // The needle coasts no further than this before it looks for pins, so it can't jump over one.
 const stride = 1.0
+
+// A stride and two shifts away from pins move an end 5 cells at most, and turn the needle 2.9°.
+const longest_move = 6 * paper.units_per_cell
+const sharpest_turn = 3 * needle.degree
 
 // The longest glides take about half as many steps, so this only makes it plain that they end.
 const most_steps = 2000
@@ -118,8 +123,34 @@ fn Body.needle(self) -> Needle? {
   Needle.at(@center, try (@radians.to_degrees() * F64(needle.degree)).round().to_int())
 }
 
+// Whether the needle turns by 3° at most, and neither end goes more than 6 cells across or down.
+pub spec fn is_short(from: Needle, to: Needle) -> Bool {
+  (to.heading - from.heading).abs() <= 3_000
+    and max((to.eye.x - from.eye.x).abs(), (to.eye.y - from.eye.y).abs()) <= 6 * 256
+    and max((to.point.x - from.point.x).abs(), (to.point.y - from.point.y).abs()) <= 6 * 256
+}
+
+// The physics isn't proved, so each of its steps is checked. Ink would be missed in a long one.
+fn check_step(from: Needle, to: Needle) {
+  claim is_short(from, to)
+
+  if (to.heading - from.heading).abs() > sharpest_turn
+      or is_far(from.eye, to.eye)
+      or is_far(from.point, to.point) {
+    panic("the needle jumped")
+  }
+}
+
+fn is_far(a: Spot, b: Spot) -> Bool {
+  (a.x - b.x).abs() > longest_move or (a.y - b.y).abs() > longest_move
+}
+
 // Every position that the needle takes until it rests. It stops dead at the edge of the paper.
 pub fn path(start: Needle, tap: Flick, pins: [Vector]) -> List<Step> {
+  claim if result.size > 0 { is_short(start, result[0].needle) }
+  claim every i in 1..result.size { is_short(result[i - 1].needle, result[i].needle) }
+  claim terminates
+
   radians = needle.to_radians(start.heading)
   var body = Body { center: start.center(), radians, velocity: launch(tap) }
   var steps = List<Step>(), time = 0.0
@@ -128,6 +159,7 @@ pub fn path(start: Needle, tap: Flick, pins: [Vector]) -> List<Step> {
     free_speed = body.velocity.speed()
     if not body.get_clear_of(pins) { break }
     reached = body.needle() else break
+    check_step(steps.last()?.needle else start, reached)
     steps.push(Step { needle: reached, time, knock: max(0.0, free_speed - body.velocity.speed()) })
   }
 

@@ -1,5 +1,7 @@
+import random
 import ./needle { degree }
 import ./paper { middle }
+import ./sheets { Sheet }
 
 fn start() -> Needle {
   Needle.at(middle, 0) else panic("the needle is off the paper")
@@ -81,6 +83,27 @@ test "among any pins, the needle goes in short steps, touches no pin and comes t
       expect (step.needle.point.position() - lying.point.position()).length() < 2.5
       expect time < step.time < 3.0
       (lying, time) = (step.needle, step.time)
+    }
+  }
+}
+
+// A step that `check_step` refused would stop a fair flick, so this plays long games with hard
+// flicks on the real sheets, where the needle gets wedged and rubs along pins.
+test "no step on a real sheet comes near the limit for a jump" (sheet: Sheet, seed: u32) {
+  var rng = random.new(seed), lying = start()
+  for _ in 0..40 {
+    tap = Flick {
+      place: rng.below(101),
+      angle: rng.below(361) - 180,
+      strength: 100 - rng.below(70),
+    }
+
+    for step in path(lying, tap, sheet.pins()) {
+      expect (step.needle.heading - lying.heading).abs() < degree
+      expect (step.needle.eye.position() - lying.eye.position()).length() < 2.5
+      expect (step.needle.point.position() - lying.point.position()).length() < 2.5
+      expect sheet.pins().all(pin => distance(step.needle, pin) > pin_radius)
+      lying = step.needle
     }
   }
 }

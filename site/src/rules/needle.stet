@@ -45,7 +45,13 @@ proof fn rounded_ends_span(center: F64, share: F64, eye: Coordinate, point: Coor
   prove share.abs() <= 11.0
 }
 
-pub fn to_radians(heading: Int) -> F64 { (F64(heading) / F64(degree)).to_radians() }
+pub fn to_radians(heading: Int) -> F64 {
+  claim if heading.abs() <= 1_000_000_000 {
+    (result - F64(heading) * 3.141592653589793 / 180_000.0).abs() <= 1e-9
+  }
+
+  (F64(heading) / F64(degree)).to_radians()
+}
 
 pub fn Needle.center(self) -> Vector { (@eye.position() + @point.position()) / 2.0 }
 pub fn Needle.forward(self) -> Vector { Vector.at_angle(to_radians(@heading)) }

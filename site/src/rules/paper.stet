@@ -18,7 +18,9 @@ pub data Spot { x: Coordinate, y: Coordinate }
 
 // Returns none if the position is off the paper.
 pub fn Spot.nearest(position: Vector) -> Spot? {
-  claim if result is some(spot) { rounds_to(position.x, spot.x) and rounds_to(position.y, spot.y) }
+  claim if result is some(spot) {
+    rounds_to(position.x, spot.x) and rounds_to(position.y, spot.y)
+  }
 
   Spot { x: try to_coordinate(position.x), y: try to_coordinate(position.y) }
 }
