@@ -3,7 +3,7 @@ import ./blot { Blot }
 import ./flick { Flick }
 import ./glide { Step }
 import ./needle { Needle, degree }
-import ./paper
+import ./paper { Line }
 import ./sweep
 import ./vector { Vector }
 
@@ -30,12 +30,29 @@ pub type Attempt {
   claim every i in 0..@route.size - 1 { glide.is_short(@route[i].needle, @route[i + 1].needle) }
   // Ink covers the whole sweep of every move so far.
   claim every i in 0..@reached { sweep.covers(@blot, @route[i].needle, @route[i + 1].needle) }
+  // A cell has ink on it only if one of those moves put it there.
+  claim every column: Line, row: Line {
+    @blot.has(column, row) == is_swept(@route[..=@reached], column, row)
+  }
+  claim every column: Line, row: Line {
+    if @blot.has(column, row) {
+      any i in 0..@reached {
+        sweep.is_beside(@route[i].needle, @route[i + 1].needle, column, row)
+      }
+    }
+  }
   // One way less the other is exactly how far the needle has turned from where it began.
   claim @clockwise - @counterclockwise == @route[@reached].needle.heading - @route[0].needle.heading
   claim @clockwise >= 0 and @counterclockwise >= 0
   // Each total has just the moves that went its way, so the two can't grow alike.
   claim @clockwise == turning(@route[..=@reached], 1)
   claim @counterclockwise == turning(@route[..=@reached], -1)
+
+pub spec fn is_swept(route: [Step], column: Int, row: Int) -> Bool {
+  any i in 0..route.size - 1 {
+    sweep.reaches(route[i].needle, route[i + 1].needle, column, row)
+  }
+}
 
 // How far the needle turns one way along a route. `way` is 1 for clockwise, and -1 for the other.
 pub spec fn turning(route: [Step], way: Int) -> Int {
