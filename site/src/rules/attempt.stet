@@ -12,6 +12,8 @@ pub const half_turn = 180 * degree
 // Nobody could stop on 180° exactly. A needle that's this far past it no longer faces backward.
 pub const too_far = 190 * degree
 
+const start = Needle.at(paper.middle, 0) else panic("the paper is too small for the needle")
+
 // The route is every position that the needle has taken, and after `reached`, those that it has
 // yet to take. Frames only decide when it gets to each, so they can't change what's stained.
 pub type Attempt {
@@ -25,6 +27,9 @@ pub type Attempt {
   seconds_gliding: F64 = 0.0,
 }
   claim 0 <= @reached < @route.size
+  // The pins and the flicks settle the route, and no flick came after the turn was over.
+  claim identical(@route, route_of(@pins, @flicks))
+  claim is_playable(@pins, @flicks)
   // The needle begins pointing right, and never jumps.
   claim @route[0].needle.heading == 0
   claim every i in 0..@route.size - 1 { glide.is_short(@route[i].needle, @route[i + 1].needle) }
@@ -47,6 +52,27 @@ pub type Attempt {
   // Each total has just the moves that went its way, so the two can't grow alike.
   claim @clockwise == turning(@route[..=@reached], 1)
   claim @counterclockwise == turning(@route[..=@reached], -1)
+  // Time passing changes nothing but how far along its route the needle is.
+  claim every method except [flick] {
+    identical(@pins, old @pins) and @flicks == old @flicks and identical(@route, old @route)
+  }
+
+// Each flick's glide begins where the one before it ended.
+pub spec fn route_of(pins: [Vector], flicks: [Flick]) -> [Step] {
+  claim result.size > 0
+
+  tap = flicks.last() else return [Step { needle: start, time: 0.0 }]
+  before = route_of(pins, flicks[..flicks.size - 1])
+  before + glide.path(before[before.size - 1].needle, tap, pins)
+}
+
+pub spec fn ends_backward(route: [Step]) -> Bool {
+  route.last() is some(step) and 180_000 <= step.needle.heading.abs() < 190_000
+}
+
+pub spec fn is_playable(pins: [Vector], flicks: [Flick]) -> Bool {
+  every count in 0..flicks.size { not ends_backward(route_of(pins, flicks[..count])) }
+}
 
 pub spec fn is_swept(route: [Step], column: Int, row: Int) -> Bool {
   any i in 0..route.size - 1 {
@@ -62,20 +88,37 @@ pub spec fn turning(route: [Step], way: Int) -> Int {
 
 pub fn Attempt.new(pins: [Vector]) -> Attempt {
   claim result.is_resting() and result.rotation() == 0 and result.blot.area == 0
+  claim identical(result.pins, pins) and result.flicks.is_empty()
 
-  start = Needle.at(paper.middle, 0) else panic("the paper is too small for the needle")
   Attempt { pins, route: [Step { needle: start, time: 0.0 }], blot: Blot() }
 }
 
 // Plays the flicks one after another, each until the needle rests.
 pub fn Attempt.replay(pins: [Vector], flicks: [Flick]) -> Attempt {
+  claim result.is_resting() and identical(result.pins, pins)
+
+  // It leaves out only the flicks that come after the turn is complete.
+  claim result.flicks.is_prefix_of(flicks)
+  claim result.flicks == flicks or result.is_complete()
+  claim (result.flicks == flicks) == is_playable(pins, flicks)
+
   var attempt = Attempt(pins)
-  for tap in flicks { attempt = attempt.after(tap) }
+  for at, tap in flicks {
+    invariant attempt.is_resting() and identical(attempt.pins, pins)
+    invariant attempt.flicks.is_prefix_of(flicks[..at])
+    invariant attempt.flicks.size == at or attempt.is_complete()
+
+    attempt = attempt.after(tap)
+  }
+
   attempt
 }
 
 // How things would stand once this flick had run its course.
 pub fn Attempt.after(take self, tap: Flick) -> Attempt {
+  claim result.is_resting() and identical(result.pins, old @pins)
+  claim result.flicks == if old @can_flick() { old @flicks + [tap] } else { old @flicks }
+
   _ = @flick(tap)
   @settle()
   self
@@ -184,4 +227,27 @@ proof fn comes_near(turn: Attempt, heading: Int, until: Int) {
   if until > 1 and heading <= turn.route[until - 1].needle.heading.abs() {
     comes_near(turn, heading, until - 1)
   }
+}
+
+// Two attempts with the same pins and flicks end alike, however they got there. So live play at any
+// frame rate, a forecast and a replay all give the same blot and the same figures.
+pub proof fn same_flicks_end_alike(one: Attempt, other: Attempt) {
+  require identical(one.pins, other.pins) and one.flicks == other.flicks
+  require one.is_resting() and other.is_resting()
+  claim identical(one.route, other.route) and identical(one.blot, other.blot)
+  claim one.clockwise == other.clockwise and one.counterclockwise == other.counterclockwise
+  claim one.is_complete() == other.is_complete()
+
+  blot.same_cells_are_one_blot(one.blot, other.blot)
+}
+
+// Replaying an attempt's flicks gives that attempt again.
+pub proof fn replay_is_faithful(played: Attempt) {
+  require played.is_resting() and Attempt.replay(played.pins, played.flicks) returns _
+
+  spec again = Attempt.replay(played.pins, played.flicks)
+  claim again.flicks == played.flicks and identical(again.route, played.route)
+  claim identical(again.blot, played.blot) and again.is_complete() == played.is_complete()
+
+  same_flicks_end_alike(again, played)
 }

@@ -89,3 +89,37 @@ test "whatever the flicks, every cell under the needle's path has ink on it" (
     }
   }
 }
+
+type Milliseconds = Int where 0 <= it <= 100
+
+// This is proved too. The test also shows that a glide does end, which no claim says.
+test "live play at any frame rate ends as the forecast and the replay do" (
+  sheet: sheets.Sheet,
+  taps: [Flick; 3],
+  frames: [Milliseconds; 5],
+) {
+  var live_play = Attempt(sheet.pins())
+  for tap in taps {
+    forecast = live_play.after(tap)
+    _ = live_play.flick(tap)
+
+    // No glide takes three seconds.
+    var elapsed = 0
+    while elapsed < 3_000 {
+      for frame in [frames[0], frames[1], frames[2], frames[3], frames[4], 1] {
+        _ = live_play.advance(F64(frame) / 1000.0)
+        elapsed += frame
+      }
+    }
+
+    expect_alike(live_play, forecast)
+  }
+
+  expect_alike(live_play, Attempt.replay(sheet.pins(), taps))
+}
+
+fn expect_alike(one: Attempt, other: Attempt) {
+  expect one.is_resting() and one.flicks == other.flicks and one.needle() == other.needle()
+  expect one.clockwise == other.clockwise and one.counterclockwise == other.counterclockwise
+  expect one.blot == other.blot
+}

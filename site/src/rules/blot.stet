@@ -53,3 +53,19 @@ fn Blot.stain_cell(edit self, column: Line, row: Line) {
   @cells[row * cells_across + column] = true
   @area += 1
 }
+
+pub proof fn same_cells_are_one_blot(one: Blot, other: Blot) {
+  require every column: Line, row: Line { one.has(column, row) == other.has(column, row) }
+  claim identical(one, other)
+
+  prove every i in 0..one.cells.size { one.cells[i] == other.cells[i] } by {
+    same_cell(one, other, i % cells_across, i / cells_across)
+  }
+}
+
+proof fn same_cell(one: Blot, other: Blot, column: Line, row: Line) {
+  require every x: Line, y: Line { one.has(x, y) == other.has(x, y) }
+  claim one.cells[row * cells_across + column] == other.cells[row * cells_across + column]
+
+  prove one.has(column, row) == other.has(column, row)
+}
