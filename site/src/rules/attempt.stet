@@ -74,6 +74,11 @@ pub spec fn is_playable(pins: [Vector], flicks: [Flick]) -> Bool {
   every count in 0..flicks.size { not ends_backward(route_of(pins, flicks[..count])) }
 }
 
+// Whether the last of these flicks completes a turn.
+pub spec fn is_whole_turn(pins: [Vector], flicks: [Flick]) -> Bool {
+  is_playable(pins, flicks) and ends_backward(route_of(pins, flicks))
+}
+
 pub spec fn is_swept(route: [Step], column: Int, row: Int) -> Bool {
   any i in 0..route.size - 1 {
     sweep.reaches(route[i].needle, route[i + 1].needle, column, row)
@@ -112,6 +117,17 @@ pub fn Attempt.replay(pins: [Vector], flicks: [Flick]) -> Attempt {
   }
 
   attempt
+}
+
+// Returns none if the flicks stop short of a complete turn, or go on after it.
+pub fn Attempt.replay_whole(pins: [Vector], flicks: [Flick]) -> Attempt? {
+  claim (result is not none) == is_whole_turn(pins, flicks)
+  claim if result is some(turn) {
+    turn.is_complete() and identical(turn.pins, pins) and turn.flicks == flicks
+  }
+
+  played = Attempt.replay(pins, flicks)
+  if played.is_complete() and played.flicks == flicks { played } else { none }
 }
 
 // How things would stand once this flick had run its course.

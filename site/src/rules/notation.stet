@@ -4,20 +4,64 @@ import ./attempt { Attempt }
 import ./flick { Angle, Flick, Place, Strength }
 import ./sheets { Sheet }
 
+part proofs/notation
+
 // Reading a turn means playing it, so a longer one could freeze the page.
 pub const most_flicks = 200
 
 pub data Turn { sheet: Sheet, flicks: List<Flick> }
 
+// Links that have been sent already rest on this spelling.
+spec fn spelled(tap: Flick) -> [u8] {
+  opaque
+
+  signed_decimal(tap.place)
+    + ['.']
+    + signed_decimal(tap.angle)
+    + ['.']
+    + signed_decimal(tap.strength)
+}
+
+spec fn listed(flicks: [Flick]) -> [u8] { flicks.flat_map(tap => ['_'] + spelled(tap)) }
+
 pub fn write(turn: Turn) -> Text {
-  turn.sheet.name + turn.flicks.map(tap => "_{tap.place}.{tap.angle}.{tap.strength}").join("")
+  claim result == turn.sheet.name + listed(turn.flicks)
+
+  var text: Text = turn.sheet.name
+  for at, tap in turn.flicks {
+    invariant text == turn.sheet.name + listed(turn.flicks[..at])
+
+    text.add("_" + write_flick(tap))
+  }
+
+  text
+}
+
+fn write_flick(tap: Flick) -> Text {
+  claim result == spelled(tap)
+
+  "{tap.place}.{tap.angle}.{tap.strength}"
 }
 
 // A link has no score in it to forge. It's none unless its flicks really do turn the needle around.
 pub fn read(text: Str) -> Turn? {
+  claim if result is some(turn) {
+    turn.flicks.size <= 200 and attempt.is_whole_turn(turn.sheet.pins(), turn.flicks)
+  }
+
+  // The link to a whole turn is never refused, and never read as some other turn.
+  claim every turn: Turn {
+    if text == write(turn)
+        and turn.flicks.size <= 200
+        and attempt.is_whole_turn(turn.sheet.pins(), turn.flicks) {
+      result == turn
+    }
+  } by {
+    parses_as_written(turn)
+  }
+
   turn = try parse(text)
-  played = Attempt.replay(turn.sheet.pins(), turn.flicks)
-  if played.is_complete() and played.flicks == turn.flicks { turn } else { none }
+  if Attempt.replay_whole(turn.sheet.pins(), turn.flicks) is none { none } else { turn }
 }
 
 fn parse(text: Str) -> Turn? {
@@ -26,8 +70,22 @@ fn parse(text: Str) -> Turn? {
 }
 
 pub fn parse_flicks(text: Str) -> List<Flick>? {
+  claim every taps: List<Flick> {
+    if taps.size <= 200 and text.parts('_') == taps.map(spelled) { result == taps }
+  }
+
+  claim if result is some(flicks) { flicks.size <= 200 }
+
   var flicks = List<Flick>()
   for part in text.split('_') {
+    invariant flicks.size <= 200 and flicks.size <= text.parts('_').size
+    invariant _rest.remaining() == text.parts('_')[flicks.size..]
+    invariant every i, earlier in flicks {
+      every tap: Flick {
+        if text.parts('_')[i] == spelled(tap) { earlier == tap }
+      }
+    }
+
     if flicks.size == most_flicks { return none }
     flicks.push(try parse_flick(part))
   }
@@ -36,6 +94,12 @@ pub fn parse_flicks(text: Str) -> List<Flick>? {
 }
 
 fn parse_flick(text: Str) -> Flick? {
+  claim every tap: Flick {
+    if text == spelled(tap) { result == tap }
+  } by {
+    has_three_parts(tap)
+  }
+
   [place, angle, strength] = text.split('.').list() else return none
   Flick {
     place: try Place.of(try place.to_int()),

@@ -24,3 +24,7 @@ test "a turn can have 200 flicks and no more" {
   expect parse("first" + "_50.0.1".repeat(200)) is not none
   expect parse("first" + "_50.0.1".repeat(201)) is none
 }
+
+test "flicks that make a turn on one sheet aren't a turn on another" {
+  expect read(whole.replace("first", "gate")) is none
+}
