@@ -17,10 +17,13 @@ pub var sheet = Sheet.first
 pub var current = Attempt(Sheet.first.pins())
 var history = History<Attempt>.new(max_steps: most_undos)
 
+// Neither Undo nor a change of sheets may leave an attempt among another sheet's pins.
+tested claim @current.pins == @sheet.pins()
+
 // The other sheets wait here as they were left.
 var put_aside = Map<Sheet, Work>()
 
-live saved = storage.slot("bests", Bests())
+live saved = storage.slot("bests", Bests(), from_text: Bests.read)
 pub live bests = @saved.value
 pub live best = @bests.on(@sheet)
 

@@ -71,3 +71,15 @@ test "a turn is still measured when it can't be saved" {
   play(tab, good_turn)
   expect tab.is_visible("Try again") and text_of(tab, "#area") == "17,638"
 }
+
+test "a saved best that its flicks don't make earns no stars, and can't keep a real one out" {
+  set_time_limit(120s)
+  tab = open_tab("/")
+  tab.store(:local, "bests", `{"by_sheet":{"first":{"area":0,"flicks":[]}}}`)
+  tab.reload()
+  expect first_sheet_stars(tab) == "0 of 3 stars" and text_of(tab, "#yardstick-best .cells") == ""
+  play(tab, good_turn)
+  expect text_of(tab, "#against-best") == "It's your best on this sheet so far."
+  tab.reload()
+  expect text_of(tab, "#yardstick-best .cells") == "17,638"
+}

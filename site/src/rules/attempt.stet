@@ -85,6 +85,12 @@ pub spec fn is_swept(route: [Step], column: Int, row: Int) -> Bool {
   }
 }
 
+pub spec fn area_swept(route: [Step]) -> Int {
+  opaque
+
+  range_list(0, 500 * 500).count(cell => is_swept(route, cell % 500, cell / 500))
+}
+
 // How far the needle turns one way along a route. `way` is 1 for clockwise, and -1 for the other.
 pub spec fn turning(route: [Step], way: Int) -> Int {
   [.., from, to] = route else return 0
@@ -266,4 +272,15 @@ pub proof fn replay_is_faithful(played: Attempt) {
   claim identical(again.blot, played.blot) and again.is_complete() == played.is_complete()
 
   same_flicks_end_alike(again, played)
+}
+
+pub proof fn score_is_area_swept(played: Attempt) {
+  claim if played.is_resting() { played.blot.area == area_swept(played.route) }
+
+  if not played.is_resting() { return }
+  prove identical(played.route[..=played.reached], played.route)
+  blot.area_counts_cells(played.blot)
+  prove every cell in 0..500 * 500 {
+    played.blot.has(cell % 500, cell / 500) == is_swept(played.route, cell % 500, cell / 500)
+  }
 }

@@ -69,3 +69,9 @@ proof fn same_cell(one: Blot, other: Blot, column: Line, row: Line) {
 
   prove one.has(column, row) == other.has(column, row)
 }
+
+pub proof fn area_counts_cells(blot: Blot) {
+  claim blot.area == range_list(0, 500 * 500).count(cell => blot.has(cell % 500, cell / 500))
+
+  prove every cell in 0..500 * 500 { blot.cells[cell] == blot.has(cell % 500, cell / 500) }
+}

@@ -18,15 +18,87 @@ pub fn stars(area: Int) -> Int {
 pub data Best { area: Size, flicks: List<Flick>, margin: Int? = none }
 Best is Json
 
+// Whether the flicks are a whole turn among this sheet's pins, and stain just that area.
+pub spec fn Best.is_earned_on(self, sheet: Sheet) -> Bool {
+  opaque
+
+  attempt.is_whole_turn(sheet.pins(), @flicks)
+    and @area == attempt.area_swept(attempt.route_of(sheet.pins(), @flicks))
+}
+
+// As a claim on the type, one false best in the saved text would make all of it unreadable.
 pub type Bests { by_sheet: Map<Text, Best> = Map() }
+  claim every pub method {
+    if old @are_earned() { @are_earned() }
+  }
+
 pub Bests is Json
 
-pub fn Bests.new() -> Bests { Bests {} }
+pub spec fn Bests.are_earned(self) -> Bool {
+  every sheet: Sheet {
+    if @on(sheet) is some(best) { best.is_earned_on(sheet) }
+  }
+}
+
+pub fn Bests.new() -> Bests {
+  claim result.are_earned()
+
+  Bests {}
+}
+
+// Saved text may be damaged, or come from a version with other physics, so it's not taken on trust.
+pub fn Bests.read(text: Str) -> Bests? {
+  claim if result is some(bests) { bests.are_earned() }
+
+  (try json.try_decode<Bests>(text)).checked()
+}
+
+// Plays each best again, to measure it afresh. One that isn't a whole turn is dropped.
+fn Bests.checked(self) -> Bests {
+  claim result.are_earned()
+
+  // Nobody loses a best that they earned.
+  claim every sheet: Sheet {
+    if @on(sheet) is some(best) and best.is_earned_on(sheet) { result.on(sheet) == best }
+  }
+
+  var kept = self
+  for at, sheet in Sheet.all {
+    invariant every other: Sheet {
+      if Int(other) < at {
+        (if kept.on(other) is some(best) { best.is_earned_on(other) })
+          and (if @on(other) is some(best) and best.is_earned_on(other) { kept.on(other) == best })
+      } else {
+        kept.on(other) == @on(other)
+      }
+    }
+
+    saved = @on(sheet) else continue
+    if saved.checked_on(sheet) is some(best) {
+      kept.by_sheet[sheet.name] = best
+    } else {
+      _ = kept.by_sheet.swap_remove(sheet.name)
+    }
+  }
+
+  kept
+}
+
+fn Best.checked_on(self, sheet: Sheet) -> Best? {
+  claim if result is some(best) { best.is_earned_on(sheet) and best.flicks == @flicks }
+  claim if @is_earned_on(sheet) { result == self }
+
+  turn = try Attempt.replay_whole(sheet.pins(), @flicks)
+  proof earns_a_best(sheet, turn)
+  if turn.blot.area == @area { self } else { Best { area: turn.blot.area, flicks: @flicks } }
+}
 
 pub fn Bests.on(self, sheet: Sheet) -> Best? { @by_sheet.get(sheet.name) }
 
 // Keeps the attempt if it's a complete turn, and smaller than any before it on this sheet.
 pub fn Bests.offer(edit self, sheet: Sheet, turn: Attempt) {
+  require turn.pins == sheet.pins()
+
   spec is_smaller = if old @on(sheet) is some(best) { turn.blot.area < best.area }
   claim if turn.is_complete() and is_smaller {
     @on(sheet) is some(best) and best.area == turn.blot.area and best.flicks == turn.flicks
@@ -41,8 +113,21 @@ pub fn Bests.offer(edit self, sheet: Sheet, turn: Attempt) {
 
   claim every other: Sheet { other == sheet or identical(@on(other), old @on(other)) }
 
+  proof earns_a_best(sheet, turn)
   margin = @on(sheet).map(best => best.area - turn.blot.area)
   if turn.is_complete() and (margin else 1) > 0 {
     @by_sheet[sheet.name] = Best { area: turn.blot.area, flicks: turn.flicks, margin }
   }
+}
+
+proof fn earns_a_best(sheet: Sheet, turn: Attempt) {
+  require turn.pins == sheet.pins() or identical(turn.pins, sheet.pins())
+  claim every best: Best {
+    if turn.is_complete() and best.flicks == turn.flicks {
+      best.is_earned_on(sheet) == (best.area == turn.blot.area)
+    }
+  }
+
+  sheets.equal_pins_are_identical(sheet, turn.pins)
+  attempt.score_is_area_swept(turn)
 }

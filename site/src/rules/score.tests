@@ -1,25 +1,73 @@
 import math { pi }
+import ./computer
 import ./needle
+import ./notation
 
 expect circle_area == (pi * needle.half_length * needle.half_length).round().to_int()
 expect triangle_area == (needle.length * needle.length / 3.0.sqrt()).round().to_int()
 
 expect [23_093, 23_094, 31_415, 31_416].map(stars) == [3, 2, 2, 1]
 
-fn swing(strength: flick.Strength) -> Attempt {
-  Attempt.replay([], [Flick { place: 100, angle: 90, strength }])
+fn on_trio(written: Str) -> Attempt {
+  flicks = notation.parse_flicks(written) else panic("the flicks are misspelled")
+  Attempt.replay(Sheet.first.pins(), flicks)
 }
+
+// These stain 17,638, 16,477 and 16,449 cells.
+fn good() -> Attempt {
+  on_trio("21.-85.55_8.-173.37_82.123.54_89.9.38_21.-7.29_16.-108.57")
+}
+
+fn better() -> Attempt {
+  on_trio("20.144.55_100.-177.24_76.-145.49_87.-7.42_19.28.45_11.156.70_83.-132.47")
+}
+
+fn smallest() -> Attempt { Attempt.replay(Sheet.first.pins(), computer.turn(:first)) }
+
+fn unfinished() -> Attempt { on_trio("21.-85.55") }
 
 test "only a smaller, complete turn replaces a best" {
   var bests = Bests()
-  bests.offer(:gate, swing(50))
-  expect bests.on(:gate) is none
-
-  bests.offer(:gate, swing(99))
-  expect bests.on(:gate) == Best { area: swing(99).blot.area, flicks: swing(99).flicks }
-
-  margin = swing(99).blot.area - swing(97).blot.area
-  for strength in [97, 98, 97, 50] { bests.offer(:gate, swing(strength)) }
-  expect bests.on(:gate) == Best { area: swing(97).blot.area, flicks: swing(97).flicks, margin }
+  bests.offer(:first, unfinished())
   expect bests.on(:first) is none
+
+  bests.offer(:first, good())
+  expect bests.on(:first) == Best { area: 17_638, flicks: good().flicks }
+
+  for turn in [smallest(), better(), smallest(), unfinished()] { bests.offer(:first, turn) }
+  expect bests.on(:first) == Best { area: 16_449, flicks: smallest().flicks, margin: 1_189 }
+  expect bests.on(:gate) is none
+}
+
+test "earned bests read back as they were saved" {
+  var bests = Bests()
+  bests.offer(:first, good())
+  for sheet in Sheet.all {
+    bests.offer(sheet, Attempt.replay(sheet.pins(), computer.turn(sheet)))
+  }
+
+  expect bests.by_sheet.size == 5 and Bests.read(json.encode(bests)) == bests
+}
+
+fn read_back(saved: [(Text, Best)]) -> Bests {
+  text = json.encode(Bests { by_sheet: Map.of(saved, entry => entry) })
+  Bests.read(text) else panic("the bests are unreadable")
+}
+
+test "a saved area that's wrong is measured again, and its margin is forgotten" {
+  wrong = Best { area: each(0, 17_637, 17_639), flicks: good().flicks, margin: 5 }
+  expect read_back([("first", wrong)]).on(:first) == Best { area: 17_638, flicks: good().flicks }
+}
+
+test "saved flicks that aren't a whole turn on their sheet lose that best, and no other" {
+  whole = computer.turn(:gate)
+  flicks = each(whole[..0], whole[..3], whole + [whole[0]], good().flicks)
+  earned = Best { area: 17_638, flicks: good().flicks }
+  bests = read_back([("gate", Best { area: 16_922, flicks }), ("first", earned)])
+  expect bests.on(:gate) is none and bests.on(:first) == earned
+}
+
+test "a best on a sheet that only a later version has is left for that version" {
+  later = Best { area: 1, flicks: [] }
+  expect read_back([("moon", later)]).by_sheet.get("moon") == later
 }
