@@ -1,5 +1,5 @@
 import test_tabs { BrowserTab, css, open_tab, wait }
-import ./helpers { better_turn, good_turn, play, text_of }
+import ./helpers { better_turn, good_turn, play, sheet, text_of }
 
 with test_tabs
 
@@ -82,4 +82,24 @@ test "a saved best that its flicks don't make earns no stars, and can't keep a r
   expect text_of(tab, "#against-best") == "It's your best on this sheet so far."
   tab.reload()
   expect text_of(tab, "#yardstick-best .cells") == "17,638"
+}
+
+test "a turn that's put aside in its last glide counts when it ends, and only on its own sheet" {
+  set_time_limit(120s)
+  tab = open_tab("/")
+  play(tab, good_turn[..5])
+  tab.type("Place", "16")
+  tab.type("Angle", "-108")
+  tab.type("Strength", "57")
+  tab.click("Flick")
+  wait(300ms)
+  tab.click(sheet("Gate"))
+  wait(2s)
+  expect text_of(tab, "#area") == "0" and first_sheet_stars(tab) == "0 of 3 stars"
+
+  tab.click(sheet("Trio"))
+  wait(2s)
+  expect text_of(tab, "#area") == "17,638" and text_of(tab, "#yardstick-best .cells") == "17,638"
+  tab.click(sheet("Gate"))
+  expect text_of(tab, "#yardstick-best .cells") == "" and first_sheet_stars(tab) == "3 of 3 stars"
 }
