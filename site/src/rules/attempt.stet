@@ -35,10 +35,11 @@ pub type Attempt {
   claim every i in 0..@route.size - 1 { glide.is_short(@route[i].needle, @route[i + 1].needle) }
   // Ink covers the whole sweep of every move so far.
   claim every i in 0..@reached { sweep.covers(@blot, @route[i].needle, @route[i + 1].needle) }
-  // A cell has ink on it only if one of those moves put it there.
+  // A cell has ink on it exactly when one of those moves reached it.
   claim every column: Line, row: Line {
     @blot.has(column, row) == is_swept(@route[..=@reached], column, row)
   }
+  // So there's no ink on paper that the needle went nowhere near.
   claim every column: Line, row: Line {
     if @blot.has(column, row) {
       any i in 0..@reached {
@@ -70,6 +71,7 @@ pub spec fn ends_backward(route: [Step]) -> Bool {
   route.last() is some(step) and 180_000 <= step.needle.heading.abs() < 190_000
 }
 
+// Whether the turn was still unfinished before each of these flicks.
 pub spec fn is_playable(pins: [Vector], flicks: [Flick]) -> Bool {
   every count in 0..flicks.size { not ends_backward(route_of(pins, flicks[..count])) }
 }
@@ -116,7 +118,6 @@ pub fn Attempt.replay(pins: [Vector], flicks: [Flick]) -> Attempt {
   var attempt = Attempt(pins)
   for at, tap in flicks {
     invariant attempt.is_resting() and identical(attempt.pins, pins)
-    invariant attempt.flicks.is_prefix_of(flicks[..at])
     invariant attempt.flicks.size == at or attempt.is_complete()
 
     attempt = attempt.after(tap)
@@ -244,8 +245,6 @@ proof fn comes_near(turn: Attempt, heading: Int, until: Int) {
     (turn.route[i].needle.heading.abs() - heading).abs() <= 3_000
   }
 
-  prove glide.is_short(turn.route[until - 1].needle, turn.route[until].needle)
-
   if until > 1 and heading <= turn.route[until - 1].needle.heading.abs() {
     comes_near(turn, heading, until - 1)
   }
@@ -274,13 +273,11 @@ pub proof fn replay_is_faithful(played: Attempt) {
   same_flicks_end_alike(again, played)
 }
 
+// The score depends on nothing but the route.
 pub proof fn score_is_area_swept(played: Attempt) {
   claim if played.is_resting() { played.blot.area == area_swept(played.route) }
 
   if not played.is_resting() { return }
   prove identical(played.route[..=played.reached], played.route)
   blot.area_counts_cells(played.blot)
-  prove every cell in 0..500 * 500 {
-    played.blot.has(cell % 500, cell / 500) == is_swept(played.route, cell % 500, cell / 500)
-  }
 }

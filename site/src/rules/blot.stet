@@ -66,12 +66,8 @@ pub proof fn same_cells_are_one_blot(one: Blot, other: Blot) {
 proof fn same_cell(one: Blot, other: Blot, column: Line, row: Line) {
   require every x: Line, y: Line { one.has(x, y) == other.has(x, y) }
   claim one.cells[row * cells_across + column] == other.cells[row * cells_across + column]
-
-  prove one.has(column, row) == other.has(column, row)
 }
 
 pub proof fn area_counts_cells(blot: Blot) {
   claim blot.area == range_list(0, 500 * 500).count(cell => blot.has(cell % 500, cell / 500))
-
-  prove every cell in 0..500 * 500 { blot.cells[cell] == blot.has(cell % 500, cell / 500) }
 }

@@ -29,6 +29,8 @@ pub fn Needle.at(center: Vector, heading: Int) -> Needle? {
   (eye, point) = (try Spot.nearest(center - half), try Spot.nearest(center + half))
   proof {
     rounded_ends_span(center.x, to_radians(heading).cos(), eye.x, point.x)
+
+    // The same argument goes down the paper.
     rounded_ends_span(center.y, to_radians(heading).sin(), eye.y, point.y)
   }
 
@@ -41,8 +43,6 @@ proof fn rounded_ends_span(center: F64, share: F64, eye: Coordinate, point: Coor
   claim spans(eye, point, share)
 
   prove center.abs() <= 1000.0
-  prove (share * half_length).abs() <= 1000.0
-  prove share.abs() <= 11.0
 }
 
 pub fn to_radians(heading: Int) -> F64 {

@@ -28,11 +28,7 @@ pub fn write(turn: Turn) -> Text {
   claim result == turn.sheet.name + listed(turn.flicks)
 
   var text: Text = turn.sheet.name
-  for at, tap in turn.flicks {
-    invariant text == turn.sheet.name + listed(turn.flicks[..at])
-
-    text.add("_" + write_flick(tap))
-  }
+  for tap in turn.flicks { text.add("_" + write_flick(tap)) }
 
   text
 }
@@ -78,7 +74,6 @@ pub fn parse_flicks(text: Str) -> List<Flick>? {
 
   var flicks = List<Flick>()
   for part in text.split('_') {
-    invariant flicks.size <= 200 and flicks.size <= text.parts('_').size
     invariant _rest.remaining() == text.parts('_')[flicks.size..]
     invariant every i, earlier in flicks {
       every tap: Flick {

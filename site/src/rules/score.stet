@@ -121,13 +121,12 @@ pub fn Bests.offer(edit self, sheet: Sheet, turn: Attempt) {
 }
 
 proof fn earns_a_best(sheet: Sheet, turn: Attempt) {
-  require turn.pins == sheet.pins() or identical(turn.pins, sheet.pins())
+  require turn.pins == sheet.pins()
   claim every best: Best {
     if turn.is_complete() and best.flicks == turn.flicks {
       best.is_earned_on(sheet) == (best.area == turn.blot.area)
     }
   }
 
-  sheets.equal_pins_are_identical(sheet, turn.pins)
   attempt.score_is_area_swept(turn)
 }

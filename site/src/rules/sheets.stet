@@ -22,10 +22,3 @@ pub fn Sheet.pins(self) -> List<Vector> {
 
   places.map(((x, y)) => paper.middle + Vector { x: F64(x), y: F64(y) })
 }
-
-// 0.0 equals -0.0 without being the same value, but no pin is on the paper's edge.
-pub proof fn equal_pins_are_identical(sheet: Sheet, pins: [Vector]) {
-  claim if pins == sheet.pins() { identical(pins, sheet.pins()) }
-
-  prove every pin in sheet.pins() { pin.x > 0.0 and pin.y > 0.0 } by { cases sheet }
-}

@@ -7,8 +7,6 @@ proof fn parses_as_written(turn: Turn) {
   if turn.flicks.size == 0 { return }
   spec rest = spelled(turn.flicks[0]) + listed(turn.flicks[1..])
   prove listed(turn.flicks) == ['_'] + rest
-  prove not turn.sheet.name.bytes.has('_') by { cases turn.sheet }
-  cut_join(turn.sheet.name, '_', rest)
   splits_into_flicks(turn.flicks)
 }
 
@@ -16,11 +14,9 @@ proof fn splits_into_flicks(flicks: [Flick]) {
   require flicks.size > 0
   claim (spelled(flicks[0]) + listed(flicks[1..])).parts('_') == flicks.map(spelled)
 
-  has_three_parts(flicks[0])
   if flicks.size > 1 {
     splits_into_flicks(flicks[1..])
     prove listed(flicks[1..]) == ['_'] + spelled(flicks[1]) + listed(flicks[2..])
-    parts_join(spelled(flicks[0]), '_', spelled(flicks[1]) + listed(flicks[2..]))
   }
 }
 
