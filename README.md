@@ -12,7 +12,7 @@ best and the computer's, and any of those can be traced on the paper. **Show me*
 computer's turn, and **Copy link** makes a link that replays yours for a friend.
 
     stet run --watch    # serves it at http://127.0.0.1:8080
-    stet test           # needs Node 22.15 or later, and Chromium
+    stet test --scripts # needs Node 22.15 or later, and Chromium
     stet prove
     stet release        # writes the site to site/dist
 
@@ -38,44 +38,87 @@ The brief left these open:
 - Finishing earns a star, with a second for beating the circle and a third for the triangle.
 - Undo is free, and goes back up to 100 steps. Bests are kept in the browser, but a reload drops an
   unfinished turn. Watching a replay never sets a best.
+- Saved bests are played again when they're read. A wrong area is corrected, and flicks that aren't
+  a whole turn on their sheet count as no best.
 - A link holds up to 200 flicks and no score. The score is found by playing them.
 
 ## What's proved
 
+Ink:
+
 - The score is always the number of stained cells, and staining cells that already have ink adds
   nothing to it.
-- Every cell that the needle has crossed in an attempt has ink on it, however time was cut into
-  frames. Between two steps, each end is taken to move in a straight line, and the claim covers
-  51,201 places along the needle at each of 51,201 moments.
+- Every cell that the needle has crossed in an attempt has ink on it. Between two steps, each end is
+  taken to move in a straight line, and the claim covers 51,201 places along the needle at each of
+  51,201 moments.
+- The blot is exactly what the steps so far have stained. The needle is cut into 200 pieces, and a
+  step stains the rectangle round each piece's old and new ends. So every stained cell is beside the
+  needle at some step: no further across or down than an end then moved, and half a piece more.
+
+Turning:
+
 - A turn is complete exactly when the needle has no steps left to take, and its heading is at least
-  180° and less than 190° from where it began. The clockwise total less the counterclockwise one
-  always equals that change of heading.
+  180° and less than 190° from where it began.
+- The clockwise total is the sum of the steps that turned clockwise, and likewise the other. One
+  less the other always equals the change of heading.
+- The needle's ends lie 200 cells apart in the direction of its heading, to within a hundredth of a
+  cell. That goes by Stet's `cos` and `sin`, whose values are only tested.
+- A complete turn has passed within 3° of every heading from forward to backward, and left ink
+  there. This rests on the check of each step, below.
+
+Flicks, forecasts and replays:
+
 - A flick is refused exactly when the needle is moving or the turn is complete, and a refused flick
-  changes nothing.
+  changes nothing. Any other keeps the route so far, and adds a glide to its end.
+- A frame takes the steps that have come due, and no others.
+- The same flicks among the same pins always come to rest with the same route, blot and totals. So
+  the frame rate makes no difference, and a forecast and a replay give what live play gives.
+
+Links and bests:
+
+- The text of a link is accepted only as a whole turn of up to 200 flicks on its sheet. What's
+  written for such a turn always reads back as that turn.
 - Offering an attempt replaces a sheet's best exactly when it's a complete turn, and is the first
   there or smaller than the best. The other sheets' bests stay as they were.
+- A best's flicks are a whole turn on its sheet, and its area is what they stain. That holds after
+  reading any saved text, and each offer keeps it so. The margin by which it won isn't covered.
+
+The proofs are about site/src/rules/, and about calls that return. They don't rule out a panic, such
+as one from the checks below.
+
+## What's checked as it runs
+
+Only a bug could fail these, so each is a panic.
+
+- No step turns the needle more than 3°, or moves an end more than 6 cells across or down. It's
+  proved that no step gets into a route without meeting that.
+- An attempt that's offered for a sheet has that sheet's pins.
 
 ## What's only tested
 
-- That ink goes nowhere else: a small move stains nothing more than two cells from the needle, and
-  simple slides and swings have the areas that geometry gives.
 - The physics: how far a flick goes, that the needle pivots on pins and never passes through one,
-  that it comes to rest, and that its two ends lie the way that its heading says.
-- That the frame rate doesn't change the blot, and that every sheet can earn three stars.
-- The page: gestures, the figures and drawings that it shows, Undo, saving, replays and links.
+  that a glide ends within three seconds, and that a step moves an end less than 2½ cells.
+- That simple slides and swings have the areas that geometry gives, and that the point is left of
+  the eye at every heading that completes a turn.
+- That every sheet can earn three stars, and that the outline encloses as many cells as were counted.
+- That saved bests can be read back. Once the text is decoded, it's proved that no earned best is
+  lost.
+- The page: gestures, the figures and drawings that it shows, Undo, saving, replays and links. That
+  includes its giving the rules the right sheet and flicks. A script in site/test/ drags with the
+  right and middle buttons, which are ignored.
 
 The sounds aren't tested, beyond the Mute button being remembered.
 
 ## The code
 
 - site/src/rules/ has the rules, with no vars or views. Start with attempt.stet. blot.stet and
-  sweep.stet keep the ink, and glide.stet is the physics.
+  sweep.stet keep the ink, and glide.stet is the physics. The longer proofs are in its proofs/.
 - site/src/paint/ draws on the canvas.
 - The rest of site/src/ is the page. game.stet, hand.stet and replay.stet hold most of its state.
 
-Bests and links hold flicks, so a change to the physics or to a sheet's pins changes what they draw.
-computer.tests fails if that happens to the computer's turns, which came from a random search that
-isn't kept here.
+Bests and links hold flicks, so a change to the physics or to a sheet's pins changes what they draw,
+and loses any that no longer make a whole turn. computer.tests fails if that happens to the
+computer's turns, which came from a random search that isn't kept here.
 
 The page uses Stet's look, icons, tabs, dialog, toasts, tooltips, shortcuts and extra/undo. It leaves
 out extra/gestures, which reports pans and pinches where a pull needs the place that was pressed,
