@@ -54,7 +54,17 @@ test "a swing stains two sectors, and swinging back over them is free" {
   // 69.6° of circles whose radii are 133⅓ and 66⅔ is 13,500 cells, and the edges add a little.
   there = Attempt.replay([], [swing(60)])
   expect 13_500 <= there.blot.area <= 14_100
-  expect Attempt.replay([], [swing(60), swing_back(50)]).blot.area - there.blot.area < 20
+  expect there.after(swing_back(50)).blot.area == there.blot.area
+}
+
+test "a slide on a slant stains one thin line, and sliding back over it is free" {
+  slanted = Attempt.replay([], [swing(48)])
+  there = slanted.after(Flick { place: 50, angle: 0, strength: 50 })
+  back = there.after(Flick { place: 50, angle: 180, strength: 43 })
+  expect back.blot.area == there.blot.area
+
+  // At 44.55°, a line of 112½ cells goes into 80 new columns and 79 new rows.
+  expect there.blot.area - slanted.blot.area == 80 + 79
 }
 
 test "a moving needle can't be flicked, and nor can one that has finished" {
