@@ -95,6 +95,13 @@ pub fn stain(edit blot: Blot, from: Needle, to: Needle) {
     blot.has(column, row) == (old blot.has(column, row) or reaches(from, to, column, row))
   }
 
+  claim every column: Line, row: Line {
+    blot.has(column, row) == (old blot.has(column, row) or crosses(from, to, column, row))
+  }
+
+  // Crossing old ink is free.
+  claim if covers(old blot, from, to) { blot.area == old blot.area }
+
   // The player isn't charged for paper that the needle went nowhere near.
   claim every column: Line, row: Line {
     if blot.has(column, row) {
