@@ -46,14 +46,11 @@ The brief left these open:
 
 Ink:
 
-- The score is always the number of stained cells, and staining cells that already have ink adds
-  nothing to it.
-- Every cell that the needle has crossed in an attempt has ink on it. Between two steps, each end is
-  taken to move in a straight line, and the claim covers 51,201 places along the needle at each of
-  51,201 moments.
-- The blot is exactly what the steps so far have stained. The needle is cut into 200 pieces, and a
-  step stains the rectangle round each piece's old and new ends. So every stained cell is beside the
-  needle at some step: no further across or down than an end then moved, and half a piece more.
+- The score is always the number of stained cells.
+- A cell has ink on it exactly when the needle has crossed it. Between two steps, each end is taken
+  to move in a straight line, and the claim covers 51,201 places along the needle at each of 51,201
+  moments.
+- A step that crosses only old ink adds nothing to the score.
 
 Turning:
 
@@ -111,8 +108,9 @@ The sounds aren't tested, beyond the Mute button being remembered.
 
 ## The code
 
-- site/src/rules/ has the rules, with no vars or views. Start with attempt.stet. blot.stet and
-  sweep.stet keep the ink, and glide.stet is the physics. The longer proofs are in its proofs/.
+- site/src/rules/ has the rules, with no vars or views. Start with attempt.stet. sweep.stet says
+  which cells a step stains, and stretch.stet finds them. glide.stet is the physics. The longer
+  proofs are in its proofs/.
 - site/src/paint/ draws on the canvas.
 - The rest of site/src/ is the page. game.stet, hand.stet and replay.stet hold most of its state.
 

@@ -43,7 +43,7 @@ pub fn dial(tab: BrowserTab, place: Int, angle: Int, strength: Int) {
   wait(2s)
 }
 
-// Two complete turns on the first sheet, which stain 17,638 and 16,477 cells.
+// Two complete turns on the first sheet, which stain 17,357 and 16,155 cells.
 pub const good_turn: List<(Int, Int, Int)> = [
   (21, -85, 55), (8, -173, 37), (82, 123, 54), (89, 9, 38), (21, -7, 29), (16, -108, 57),
 ]

@@ -3,7 +3,7 @@ import ./helpers { dial, drag, good_turn, has_arrow, play, sheet, text_of }
 
 with test_tabs
 
-// Leaves a best of 17,638 cells, and an attempt that has stained 313.
+// Leaves a best of 17,357 cells, and an attempt that has stained 313.
 fn tab_with_a_best() -> BrowserTab {
   tab = open_tab("/")
   play(tab, good_turn)
@@ -20,9 +20,9 @@ test "a replay makes the same blot, and leaves the player's sheet alone" {
   for key in ["f", "u", "c"] { tab.press(key) }
   drag(tab, (100.0, 0.0), (100.0, 85.0))
   wait(10s)
-  expect text_of(tab, "#area") == "17,638" and text_of(tab, "#turned") == "180°"
+  expect text_of(tab, "#area") == "17,357" and text_of(tab, "#turned") == "180°"
   expect text_of(tab, "#replay-progress").starts_with("Flick 6 of 6.")
-  expect text_of(tab, "#advice") == "Can you do it in less than 17,638 cells?"
+  expect text_of(tab, "#advice") == "Can you do it in less than 17,357 cells?"
 
   tab.click("Watch again")
   expect text_of(tab, "#area") == "0"
@@ -51,10 +51,10 @@ test "Show me plays the computer's turn, which doesn't become the player's best"
   tab = open_tab("/")
   tab.set_frame_rate(10)
   tab.click(sheet("Gate"))
-  expect text_of(tab, "#yardstick-computer .cells") == "16,922"
+  expect text_of(tab, "#yardstick-computer .cells") == "16,590"
   tab.click("Show me")
   wait(15s)
-  expect tab.is_visible("The computer's turn") and text_of(tab, ".stamp b") == "16,922"
+  expect tab.is_visible("The computer's turn") and text_of(tab, ".stamp b") == "16,590"
   expect text_of(tab, "#yardstick-best .cells") == ""
 }
 

@@ -16,9 +16,9 @@ test "a friend who opens a link sees the turn and can try to beat it, but isn't 
   friend.set_frame_rate(10)
   expect friend.is_visible("A friend's turn")
   wait(12s)
-  expect text_of(friend, "#area") == "17,638"
+  expect text_of(friend, "#area") == "17,357"
   friend.click("My turn")
-  expect text_of(friend, "#area") == "0" and text_of(friend, "#yardstick-friend .cells") == "17,638"
+  expect text_of(friend, "#area") == "0" and text_of(friend, "#yardstick-friend .cells") == "17,357"
   expect text_of(friend, "#yardstick-best .cells") == ""
   friend.click(sheet("Gate"))
   expect text_of(friend, "#yardstick-friend .cells") == ""
@@ -27,7 +27,7 @@ test "a friend who opens a link sees the turn and can try to beat it, but isn't 
 test "a link opens the sheet that it was made on" {
   tab = open_tab("/?turn=gate_26.173.32_16.95.50_34.163.40_78.-103.57_94.0.40_12.78.60")
   expect text_of(tab, "[aria-selected=true]").starts_with("Gate")
-  expect text_of(tab, "#yardstick-friend .cells") == "17,933"
+  expect text_of(tab, "#yardstick-friend .cells") == "17,690"
 }
 
 test "a link that was cut short says so, and the game can still be played" {

@@ -21,9 +21,9 @@ test "a turn isn't complete until the needle rests, and then it's measured" {
 
   wait(1s)
   expect tab.is_visible("Try again") and first_sheet_stars(tab) == "3 of 3 stars"
-  expect text_of(tab, "#area") == "17,638" and text_of(tab, ".stamp b") == "17,638"
+  expect text_of(tab, "#area") == "17,357" and text_of(tab, ".stamp b") == "17,357"
   expect text_of(tab, "#against-shapes")
-    == "That's 43% less than the circle, and 23% less than the triangle."
+    == "That's 44% less than the circle, and 24% less than the triangle."
   expect text_of(tab, "#against-best") == "It's your best on this sheet so far."
 
   tab.press("f")
@@ -40,10 +40,10 @@ test "a best outlasts a reload, and only a smaller blot replaces it" {
   tab.reload()
   expect first_sheet_stars(tab) == "3 of 3 stars"
   play(tab, better_turn)
-  expect text_of(tab, "#against-best") == "It's your best on this sheet, by 1,161 cells."
+  expect text_of(tab, "#against-best") == "It's your best on this sheet, by 1,202 cells."
   tab.click("Try again")
   play(tab, good_turn)
-  expect text_of(tab, "#against-best") == "Your best has 1,161 cells fewer."
+  expect text_of(tab, "#against-best") == "Your best has 1,202 cells fewer."
 }
 
 test "when two tabs finish at about the same time, the smaller blot is kept" {
@@ -61,7 +61,7 @@ test "when two tabs finish at about the same time, the smaller blot is kept" {
   other.click("Flick")
   wait(2s)
   expect text_of(one, "#against-best").starts_with("It's your best")
-  expect text_of(other, "#against-best") == "Your best has 1,161 cells fewer."
+  expect text_of(other, "#against-best") == "Your best has 1,202 cells fewer."
 }
 
 test "a turn is still measured when it can't be saved" {
@@ -69,7 +69,7 @@ test "a turn is still measured when it can't be saved" {
   tab = open_tab("/")
   tab.set_storage_full(true)
   play(tab, good_turn)
-  expect tab.is_visible("Try again") and text_of(tab, "#area") == "17,638"
+  expect tab.is_visible("Try again") and text_of(tab, "#area") == "17,357"
 }
 
 test "a saved best that its flicks don't make earns no stars, and can't keep a real one out" {
@@ -81,7 +81,7 @@ test "a saved best that its flicks don't make earns no stars, and can't keep a r
   play(tab, good_turn)
   expect text_of(tab, "#against-best") == "It's your best on this sheet so far."
   tab.reload()
-  expect text_of(tab, "#yardstick-best .cells") == "17,638"
+  expect text_of(tab, "#yardstick-best .cells") == "17,357"
 }
 
 test "a turn that's put aside in its last glide counts when it ends, and only on its own sheet" {
@@ -99,7 +99,7 @@ test "a turn that's put aside in its last glide counts when it ends, and only on
 
   tab.click(sheet("Trio"))
   wait(2s)
-  expect text_of(tab, "#area") == "17,638" and text_of(tab, "#yardstick-best .cells") == "17,638"
+  expect text_of(tab, "#area") == "17,357" and text_of(tab, "#yardstick-best .cells") == "17,357"
   tab.click(sheet("Gate"))
   expect text_of(tab, "#yardstick-best .cells") == "" and first_sheet_stars(tab) == "3 of 3 stars"
 }

@@ -38,7 +38,7 @@ test "the player's best is traced where its ink was, and only on its own sheet" 
   set_time_limit(120s)
   tab = open_tab("/")
   play(tab, good_turn)
-  expect text_of(tab, "#yardstick-best .cells") == "17,638"
+  expect text_of(tab, "#yardstick-best .cells") == "17,357"
   places = [-90.0, -60.0, -30.0, 30.0, 60.0].flat_map(x => [(x, -60.0), (x, -15.0), (x, 20.0)])
   inked = places.map(((x, y)) => helpers.is_inked(tab, x, y))
   expect inked.has(true) and inked.has(false)

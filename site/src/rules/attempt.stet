@@ -35,17 +35,9 @@ pub type Attempt {
   claim every i in 0..@route.size - 1 { glide.is_short(@route[i].needle, @route[i + 1].needle) }
   // Ink covers the whole sweep of every move so far.
   claim every i in 0..@reached { sweep.covers(@blot, @route[i].needle, @route[i + 1].needle) }
-  // A cell has ink on it exactly when one of those moves reached it.
+  // A cell has ink on it exactly when one of those moves crossed it.
   claim every column: Line, row: Line {
     @blot.has(column, row) == is_swept(@route[..=@reached], column, row)
-  }
-  // So there's no ink on paper that the needle went nowhere near.
-  claim every column: Line, row: Line {
-    if @blot.has(column, row) {
-      any i in 0..@reached {
-        sweep.is_beside(@route[i].needle, @route[i + 1].needle, column, row)
-      }
-    }
   }
   // One way less the other is exactly how far the needle has turned from where it began.
   claim @clockwise - @counterclockwise == @route[@reached].needle.heading - @route[0].needle.heading
@@ -83,7 +75,7 @@ pub spec fn is_whole_turn(pins: [Vector], flicks: [Flick]) -> Bool {
 
 pub spec fn is_swept(route: [Step], column: Int, row: Int) -> Bool {
   any i in 0..route.size - 1 {
-    sweep.reaches(route[i].needle, route[i + 1].needle, column, row)
+    sweep.crosses(route[i].needle, route[i + 1].needle, column, row)
   }
 }
 

@@ -1,5 +1,5 @@
 // The cells that have ink on them.
-import ./paper { Line, Patch, cells_across }
+import ./paper { Line, cells_across }
 
 pub type Blot { cells: List<Bool>, pub readonly area: Int }
   claim @cells.size == cells_across * cells_across
@@ -15,37 +15,7 @@ pub fn Blot.new() -> Blot {
 
 pub fn Blot.has(self, column: Line, row: Line) -> Bool { @cells[row * cells_across + column] }
 
-// Whether every cell of the patch has ink on it.
-pub spec fn Blot.fills(self, patch: Patch) -> Bool {
-  every column: Line, row: Line {
-    if patch.has(column, row) { @has(column, row) }
-  }
-}
-
-pub fn Blot.stain(edit self, patch: Patch) {
-  claim every column: Line, row: Line {
-    @has(column, row) == (old @has(column, row) or patch.has(column, row))
-  }
-
-  // Crossing old ink is free.
-  claim if (old self).fills(patch) { @area == old @area }
-  claim @area >= old @area
-
-  for row in patch.top..=patch.bottom {
-    for column in patch.left..=patch.right {
-      invariant every x: Line, y: Line {
-        @has(x, y)
-          == (old @has(x, y) or (patch.has(x, y) and (y < row or (y == row and x < column))))
-      }
-
-      invariant if (old self).fills(patch) { @area == old @area }
-
-      @stain_cell(column, row)
-    }
-  }
-}
-
-fn Blot.stain_cell(edit self, column: Line, row: Line) {
+pub fn Blot.stain(edit self, column: Line, row: Line) {
   claim every x: Line, y: Line { @has(x, y) == (old @has(x, y) or (x == column and y == row)) }
   claim @area == old @area + (if old @has(column, row) { 0 } else { 1 })
 

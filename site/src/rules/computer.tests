@@ -4,11 +4,11 @@ import ./score
 // Saved bests and links hold flicks, so a change to the physics that moves these areas alters them
 // too.
 table recorded_area(sheet: Sheet) -> Int {
-  :first   => 16_449
-  :gate    => 16_922
-  :posts   => 16_921
-  :alley   => 17_273
-  :thicket => 16_750
+  :first   => 16_097
+  :gate    => 16_590
+  :posts   => 16_380
+  :alley   => 16_943
+  :thicket => 16_400
 }
 
 test "every sheet can be finished with three stars" {

@@ -1,10 +1,10 @@
+import ./helpers { blot_of }
 import ./paper { Patch }
 
 test "a clean sheet has no outline" { expect of(Blot()) == "" }
 
 test "a rectangle's outline goes round the outside of its cells" {
-  var blot = Blot()
-  blot.stain(Patch { left: 0, right: 2, top: 498, bottom: 499 })
+  blot = blot_of([Patch { left: 0, right: 2, top: 498, bottom: 499 }])
   expect of(blot) == "M3 498 3 500 0 500 0 498Z"
 }
 
@@ -14,7 +14,7 @@ test "the outline encloses as many cells as were counted, holes and all" (
   cells: [(Near, Near); 30],
 ) {
   var blot = Blot()
-  for (x, y) in cells { blot.stain(Patch { left: x, right: x, top: y, bottom: y }) }
+  for (x, y) in cells { blot.stain(x, y) }
 
   // This is the shoelace formula.
   var doubled_area = 0

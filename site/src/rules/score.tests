@@ -13,7 +13,7 @@ fn on_trio(written: Str) -> Attempt {
   Attempt.replay(Sheet.first.pins(), flicks)
 }
 
-// These stain 17,638, 16,477 and 16,449 cells.
+// These stain 17,357, 16,155 and 16,097 cells.
 fn good() -> Attempt {
   on_trio("21.-85.55_8.-173.37_82.123.54_89.9.38_21.-7.29_16.-108.57")
 }
@@ -32,10 +32,10 @@ test "only a smaller, complete turn replaces a best" {
   expect bests.on(:first) is none
 
   bests.offer(:first, good())
-  expect bests.on(:first) == Best { area: 17_638, flicks: good().flicks }
+  expect bests.on(:first) == Best { area: 17_357, flicks: good().flicks }
 
   for turn in [smallest(), better(), smallest(), unfinished()] { bests.offer(:first, turn) }
-  expect bests.on(:first) == Best { area: 16_449, flicks: smallest().flicks, margin: 1_189 }
+  expect bests.on(:first) == Best { area: 16_097, flicks: smallest().flicks, margin: 1_260 }
   expect bests.on(:gate) is none
 }
 
@@ -55,15 +55,15 @@ fn read_back(saved: [(Text, Best)]) -> Bests {
 }
 
 test "a saved area that's wrong is measured again, and its margin is forgotten" {
-  wrong = Best { area: each(0, 17_637, 17_639), flicks: good().flicks, margin: 5 }
-  expect read_back([("first", wrong)]).on(:first) == Best { area: 17_638, flicks: good().flicks }
+  wrong = Best { area: each(0, 17_356, 17_358), flicks: good().flicks, margin: 5 }
+  expect read_back([("first", wrong)]).on(:first) == Best { area: 17_357, flicks: good().flicks }
 }
 
 test "saved flicks that aren't a whole turn on their sheet lose that best, and no other" {
   whole = computer.turn(:gate)
   flicks = each(whole[..0], whole[..3], whole + [whole[0]], good().flicks)
-  earned = Best { area: 17_638, flicks: good().flicks }
-  bests = read_back([("gate", Best { area: 16_922, flicks }), ("first", earned)])
+  earned = Best { area: 17_357, flicks: good().flicks }
+  bests = read_back([("gate", Best { area: 16_590, flicks }), ("first", earned)])
   expect bests.on(:gate) is none and bests.on(:first) == earned
 }
 

@@ -1,19 +1,18 @@
-// Stains all the paper that the needle crosses between one position and the next.
+// Stains the paper that the needle crosses between one position and the next, and no other.
 //
 // The needle is cut into pieces that are a cell long. As it moves, a piece stays inside the
-// rectangle around its two old ends and its two new ends, so that rectangle is stained.
-import ./blot { Blot }
+// rectangle around its two old ends and its two new ends, so only those cells need a closer look.
+import ./blot { Blot, same_cells_are_one_blot }
 import ./needle { Needle }
-import ./paper { Coordinate, Line, Patch, Spot, units_per_cell }
-
-part proofs/sweep
+import ./paper { Line, units_per_cell }
+import ./stretch { Stretch }
 
 const pieces = 200
 
 // The rule is stated for this many places along the needle, at this many moments of a move.
-const fineness = pieces * units_per_cell
+pub const fineness = pieces * units_per_cell
 
-spec fn mix(start: Int, end: Int, part: Int) -> Int {
+pub spec fn mix(start: Int, end: Int, part: Int) -> Int {
   (start * (fineness - part) + end * part) / fineness
 }
 
@@ -25,7 +24,14 @@ pub spec fn crosses(from: Needle, to: Needle, column: Int, row: Int) -> Bool {
   any part in 0..=fineness, moment in 0..=fineness { is_over(from, to, part, moment, column, row) }
 }
 
-spec fn is_over(from: Needle, to: Needle, part: Int, moment: Int, column: Int, row: Int) -> Bool {
+pub spec fn is_over(
+  from: Needle,
+  to: Needle,
+  part: Int,
+  moment: Int,
+  column: Int,
+  row: Int,
+) -> Bool {
   x = mix(mix(from.eye.x, from.point.x, part), mix(to.eye.x, to.point.x, part), moment)
   y = mix(mix(from.eye.y, from.point.y, part), mix(to.eye.y, to.point.y, part), moment)
   x / units_per_cell == column and y / units_per_cell == row
@@ -37,131 +43,83 @@ pub spec fn covers(blot: Blot, from: Needle, to: Needle) -> Bool {
   }
 }
 
-// A move, as it's seen along one axis of the paper.
-spec data Shadow { old_eye: Coordinate, old_point: Coordinate, eye: Coordinate, point: Coordinate }
-
-spec fn across(from: Needle, to: Needle) -> Shadow {
-  Shadow { old_eye: from.eye.x, old_point: from.point.x, eye: to.eye.x, point: to.point.x }
-}
-
-spec fn down(from: Needle, to: Needle) -> Shadow {
-  Shadow { old_eye: from.eye.y, old_point: from.point.y, eye: to.eye.y, point: to.point.y }
-}
-
-spec fn Shadow.before(self, part: Int) -> Int { mix(@old_eye, @old_point, part) }
-spec fn Shadow.after(self, part: Int) -> Int { mix(@eye, @point, part) }
-spec fn Shadow.distance(self) -> Int { max((@eye - @old_eye).abs(), (@point - @old_point).abs()) }
-
-// Whether a move stains this cell, which is when it's in the rectangle of one of the pieces.
-pub spec fn reaches(from: Needle, to: Needle, column: Int, row: Int) -> Bool {
-  opaque
-
-  any piece in 0..pieces { piece_reaches(from, to, piece, column, row) }
-}
-
-spec fn piece_reaches(from: Needle, to: Needle, piece: Int, column: Int, row: Int) -> Bool {
-  opaque
-
-  across(from, to).touches(piece, column) and down(from, to).touches(piece, row)
-}
-
-// Whether a column or a row has an old or new end of the piece, or lies between two that do.
-spec fn Shadow.touches(self, piece: Int, line: Int) -> Bool {
-  (first, last) = (piece * units_per_cell, (piece + 1) * units_per_cell)
-  (a, b, c, d) = (@before(first), @before(last), @after(first), @after(last))
-  min(min(a, b), min(c, d)) / units_per_cell <= line <= max(max(a, b), max(c, d)) / units_per_cell
-}
-
-// Whether some place on the needle, before it moves, is no further from this cell than an end
-// moves and half a piece more. That's measured across the paper, and again down it.
-pub spec fn is_beside(from: Needle, to: Needle, column: Int, row: Int) -> Bool {
-  opaque
-
-  any part in 0..=fineness {
-    across(from, to).is_beside(part, column) and down(from, to).is_beside(part, row)
-  }
-}
-
-spec fn Shadow.is_beside(self, part: Int, line: Int) -> Bool {
-  opaque
-
-  margin = @distance() + (@old_point - @old_eye).abs() / (2 * pieces) + 1
-  line * units_per_cell - margin <= @before(part) < (line + 1) * units_per_cell + margin
-}
-
 pub fn stain(edit blot: Blot, from: Needle, to: Needle) {
   claim covers(blot, from, to)
-  claim every column: Line, row: Line {
-    blot.has(column, row) == (old blot.has(column, row) or reaches(from, to, column, row))
-  }
-
   claim every column: Line, row: Line {
     blot.has(column, row) == (old blot.has(column, row) or crosses(from, to, column, row))
   }
 
   // Crossing old ink is free.
   claim if covers(old blot, from, to) { blot.area == old blot.area }
+  claim blot.area >= old blot.area
 
-  // The player isn't charged for paper that the needle went nowhere near.
-  claim every column: Line, row: Line {
-    if blot.has(column, row) {
-      old blot.has(column, row) or is_beside(from, to, column, row)
+  spec before = blot
+  for number in 0..pieces {
+    invariant every column: Line, row: Line {
+      blot.has(column, row)
+        == (before.has(column, row)
+          or any done in 0..number { piece_crosses(from, to, done, column, row) })
     }
+
+    stain_piece(edit blot, piece(from, to, number))
+  }
+
+  prove every column: Line, row: Line {
+    blot.has(column, row) == (before.has(column, row) or crosses(from, to, column, row))
   } by {
-    reaches_only_beside(from, to, column, row)
+    pieces_make_the_needle(from, to, column, row)
+  }
+
+  proof {
+    if covers(before, from, to) { same_cells_are_one_blot(blot, before) }
+  }
+}
+
+type PieceNumber = Int where 0 <= it < pieces
+
+fn piece(from: Needle, to: Needle, number: PieceNumber) -> Stretch {
+  Stretch { from, to, first: number * units_per_cell, last: (number + 1) * units_per_cell }
+}
+
+fn stain_piece(edit blot: Blot, moved: Stretch) {
+  claim every column: Line, row: Line {
+    blot.has(column, row) == (old blot.has(column, row) or moved.crosses(column, row))
   }
 
   claim blot.area >= old blot.area
 
-  for piece in 0..pieces {
-    invariant every column: Line, row: Line {
-      blot.has(column, row)
-        == (old blot.has(column, row)
-          or any done in 0..piece { piece_reaches(from, to, done, column, row) })
+  patch = moved.patch()
+  for row in patch.top..=patch.bottom {
+    invariant every x: Line, y: Line {
+      blot.has(x, y) == (old blot.has(x, y) or (moved.crosses(x, y) and y < row))
     }
 
-    blot.stain(patch_under(from, to, piece))
-  }
+    for column in patch.left..=patch.right {
+      invariant every x: Line, y: Line {
+        blot.has(x, y)
+          == (old blot.has(x, y)
+            or (moved.crosses(x, y) and (y < row or (y == row and x < column))))
+      }
 
-  prove every column: Line, row: Line {
-    if crosses(from, to, column, row) { blot.has(column, row) }
-  } by {
-    some_piece_crosses(from, to, column, row)
+      if not blot.has(column, row) and moved.passes_over(column, row) { blot.stain(column, row) }
+    }
   }
 }
 
-type Piece = Int where 0 <= it < pieces
-type Cut = Int where 0 <= it <= pieces
+spec fn piece_crosses(from: Needle, to: Needle, number: Int, column: Int, row: Int) -> Bool {
+  opaque
 
-fn patch_under(from: Needle, to: Needle, piece: Piece) -> Patch {
-  claim every column: Int, row: Int {
-    result.has(column, row) == piece_reaches(from, to, piece, column, row)
-  }
-
-  (left, right) = lines_under(from.eye.x, from.point.x, to.eye.x, to.point.x, piece)
-  (top, bottom) = lines_under(from.eye.y, from.point.y, to.eye.y, to.point.y, piece)
-  Patch { left, right, top, bottom }
+  0 <= number < pieces and piece(from, to, number).crosses(column, row)
 }
 
-// The first and last of the columns, or of the rows, that a piece touches.
-fn lines_under(
-  old_eye: Coordinate,
-  old_point: Coordinate,
-  eye: Coordinate,
-  point: Coordinate,
-  piece: Piece,
-) -> (Line, Line) {
-  claim every line: Int {
-    (result.0 <= line <= result.1) == Shadow { old_eye, old_point, eye, point }.touches(piece, line)
+proof fn pieces_make_the_needle(from: Needle, to: Needle, column: Int, row: Int) {
+  claim crosses(from, to, column, row)
+    == any number in 0..pieces { piece_crosses(from, to, number, column, row) }
+
+  prove every part in 0..=fineness, moment in 0..=fineness {
+    if is_over(from, to, part, moment, column, row) {
+      stretch.part_crosses(from, to, part, column, row)
+        and piece_crosses(from, to, min(part / units_per_cell, pieces - 1), column, row)
+    }
   }
-
-  (a, b) = (cut_at(old_eye, old_point, piece), cut_at(old_eye, old_point, piece + 1))
-  (c, d) = (cut_at(eye, point, piece), cut_at(eye, point, piece + 1))
-  (min(min(a, b), min(c, d)) / units_per_cell, max(max(a, b), max(c, d)) / units_per_cell)
-}
-
-fn cut_at(eye: Coordinate, point: Coordinate, cut: Cut) -> Coordinate {
-  claim result == mix(eye, point, cut * units_per_cell)
-
-  (eye * (pieces - cut) + point * cut) / pieces
 }
