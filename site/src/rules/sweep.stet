@@ -3,6 +3,7 @@
 // The needle is cut into pieces that are a cell long. As it moves, a piece stays inside the
 // rectangle around its two old ends and its two new ends, so only those cells need a closer look.
 import ./blot { Blot, same_cells_are_one_blot }
+import ./near_miss
 import ./needle { Needle }
 import ./paper { Line, units_per_cell }
 import ./stretch { Stretch }
@@ -101,9 +102,15 @@ fn stain_piece(edit blot: Blot, moved: Stretch) {
             or (moved.crosses(x, y) and (y < row or (y == row and x < column))))
       }
 
-      if not blot.has(column, row) and moved.passes_over(column, row) { blot.stain(column, row) }
+      if not blot.has(column, row) and is_crossed(moved, column, row) { blot.stain(column, row) }
     }
   }
+}
+
+fn is_crossed(moved: Stretch, column: Line, row: Line) -> Bool {
+  claim result == moved.crosses(column, row)
+
+  not near_miss.is_to_one_side(moved.from, moved.to, column, row) and moved.passes_over(column, row)
 }
 
 spec fn piece_crosses(from: Needle, to: Needle, number: Int, column: Int, row: Int) -> Bool {
