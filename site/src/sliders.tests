@@ -1,5 +1,5 @@
 import test_tabs { css, open_tab, role, wait }
-import ./helpers { dial, drag, text_of }
+import ./helpers { dial, drag, pull, text_of }
 
 with test_tabs
 
@@ -66,4 +66,15 @@ test "the dial's arc is as long as the turn, and goes the same way" {
   dial(tab, place, angle, 40)
   expect tab.attribute(css(".gauges g"), "transform") == mirror
   expect (tab.attribute(css(".swept"), "stroke-dasharray") else "").starts_with("30.9")
+}
+
+test "F in the middle of a pull makes the flick that's forecast, and only that" {
+  tab = open_tab("/")
+  pull(tab, (0.0, 0.0), (-85.0, 0.0))
+  expect tab.texts(css(".amount")) == ["50%", "0°", "50%"] and text_of(tab, "#next-area") == "+313"
+  tab.press("f")
+  wait(2s)
+  tab.pointer_up()
+  wait(2s)
+  expect text_of(tab, "#area") == "313" and text_of(tab, "#flicks") == "cells, in 1 flick"
 }
