@@ -1,5 +1,7 @@
 import test_tabs { css, open_tab, role, wait }
 import ./helpers { dial, drag, pull, text_of }
+import ./rules/attempt { Attempt }
+import ./rules/sheets { Sheet }
 
 with test_tabs
 
@@ -77,4 +79,33 @@ test "F in the middle of a pull makes the flick that's forecast, and only that" 
   tab.pointer_up()
   wait(2s)
   expect text_of(tab, "#area") == "313" and text_of(tab, "#flicks") == "cells, in 1 flick"
+}
+
+type Aiming = pull | slide | escape
+
+test "however a flick is lined up and made, it's the one that the sliders show" {
+  set_time_limit(120s)
+  tab = open_tab("/")
+  tab.set_frame_rate(10)
+  (first, second) = (each(Aiming.all), each(Aiming.all))
+  for step in if first == second { [first][..] } else { [first, second][..] } {
+    match step {
+      :pull => pull(tab, (-50.0, 0.0), (-110.0, 40.0))
+      :slide => tab.type("Strength", "35")
+      :escape => tab.press("escape")
+    }
+  }
+
+  [place, angle, strength] = ["Place", "Angle", "Strength"].filter_map(
+    label => tab.value(label).to_int()
+  ) else panic("a slider is blank")
+  shown = Attempt.replay(Sheet.first.pins(), [Flick { place, angle, strength }])
+  match each("key", "button", "pointer") {
+    "pointer" if second == :pull => tab.pointer_up()
+    "button" => tab.press_in("Flick", "enter")
+    else => tab.press("f")
+  }
+
+  wait(2s)
+  expect text_of(tab, "#area") == shown.blot.area.with_commas()
 }
