@@ -45,7 +45,7 @@ fn run(command: Command) {
   }
 
   match command {
-    :flick => hand.flick_as_dialed()
+    :flick => hand.flick_as_set()
     :stop => hand.stop_aiming()
     :undo => game.take_back()
     :clean_sheet => game.start_over()

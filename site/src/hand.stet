@@ -16,7 +16,7 @@ var grip: Grip? = none
 var hovered: Place? = none
 
 // The sliders keep the last flick that was made, so that it can be undone and adjusted.
-pub var dialed = Flick { place: 100, angle: -90, strength: 50 }
+var dialed = Flick { place: 100, angle: -90, strength: 50 }
 var is_dialing = false
 
 pub live can_aim = game.current.can_flick() and not replay.is_on
@@ -39,6 +39,9 @@ pub live aim: Flick? = if @grip is some(held) {
 } else {
   none
 }
+
+// What the sliders show.
+pub live setting = @aim else @dialed
 
 pub live forecast = @aim.map(tap => game.current.after(tap))
 
@@ -67,11 +70,7 @@ pub fn move(event: PointerEvent) {
 
 pub fn release(event: PointerEvent) {
   if @grip?.pointer_id != event.id { return }
-  if @aim is some(tap) {
-    @dialed = tap
-    game.flick(tap)
-  }
-
+  if @aim is not none { flick_as_set() }
   let_go()
 }
 
@@ -81,7 +80,10 @@ pub fn dial(tap: Flick) {
   @is_dialing = true
 }
 
-pub fn flick_as_dialed() { game.flick(@dialed) }
+pub fn flick_as_set() {
+  @dialed = @setting
+  game.flick(@dialed)
+}
 
 pub fn stop_aiming() {
   let_go()

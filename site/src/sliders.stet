@@ -3,9 +3,9 @@ import ./hand
 import ./rules/flick { Flick }
 
 pub view Sliders() {
-  live tap = hand.aim else hand.dialed
+  live tap = hand.setting
 
-  <form aria-label="Aim with sliders" on.submit={hand.flick_as_dialed()}>
+  <form aria-label="Aim with sliders" on.submit={hand.flick_as_set()}>
     <Slider
       label="Place"
       least={0}
