@@ -138,3 +138,14 @@ test "the arrow reaches from the needle back to the pointer" {
   expect has_arrow(tab, -110.0, 80.0) and has_arrow(tab, -80.0, 40.0)
   expect not has_arrow(tab, -122.0, 96.0) and not has_arrow(tab, -20.0, -40.0)
 }
+
+test "on a phone, a finger that wobbles as it taps beside the needle doesn't flick it" {
+  tab = open_tab("/")
+  tab.resize(360, 740)
+  middle = in_pixels(tab, 0.0)
+  tab.finger_down(canvas(), middle, middle + 25.0)
+  tab.finger_move(canvas(), middle + 3.0, middle + 25.0)
+  tab.finger_up()
+  wait(2s)
+  expect text_of(tab, "#area") == "0"
+}
