@@ -149,3 +149,20 @@ test "on a phone, a finger that wobbles as it taps beside the needle doesn't fli
   wait(2s)
   expect text_of(tab, "#area") == "0"
 }
+
+test "at any size of window, a press is a pull if it moves 10 pixels, and not if it moves 7" {
+  set_time_limit(120s)
+  (width, height) = each((340, 640), (667, 375), (820, 1180), (1920, 1080))
+  tab = open_tab("/")
+  tab.resize(width, height)
+  middle = in_pixels(tab, 0.0)
+  for (x, y) in [(0.0, 1.0), (0.0, -1.0), (1.0, 0.0), (-0.6, 0.8)] {
+    tab.finger_down(canvas(), middle, middle + 34.0)
+    for (pixels, is_pull) in [(7.0, false), (10.0, true)] {
+      tab.finger_move(canvas(), middle + x * pixels, middle + 34.0 + y * pixels)
+      expect (text_of(tab, "#next-area") != "") == is_pull
+    }
+
+    tab.cancel_touch()
+  }
+}
