@@ -6,9 +6,6 @@ import ./rules/paper
 import ./rules/pull { Pull }
 import ./rules/vector { Vector }
 
-// How near the needle a press has to be, in screen pixels.
-const reach = 36.0
-
 // Only the pointer that took hold of the needle can move it or let it go.
 data Grip { pointer_id: Int, pull: Pull }
 
@@ -53,18 +50,16 @@ fn position(event: PointerEvent) -> Vector {
 
 pub fn press(event: PointerEvent) {
   if event.button != 0 or @is_pulling or not @can_aim { return }
-  begun =
-    Pull.begin(game.current.needle(), position(event), reach * cells_per_pixel(event)) else return
+  begun = Pull.begin(game.current.needle(), position(event), cells_per_pixel(event)) else return
   @grip = Grip { pointer_id: event.id, pull: begun }
   @is_dialing = false
 }
 
 pub fn move(event: PointerEvent) {
   if edit @grip is some(held) {
-    if held.pointer_id == event.id { held.pull.move_to(position(event)) }
+    if held.pointer_id == event.id { held.pull.move_to(position(event), cells_per_pixel(event)) }
   } else {
-    @hovered =
-      pull.place_near(game.current.needle(), position(event), reach * cells_per_pixel(event))
+    @hovered = pull.place_near(game.current.needle(), position(event), cells_per_pixel(event))
   }
 }
 

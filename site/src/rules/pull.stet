@@ -3,10 +3,14 @@ import ./flick { Flick, Place }
 import ./needle { Needle }
 import ./vector { Vector }
 
-// These are in cells. Letting go within `dead_zone` of the needle calls the flick off.
+// These are in cells. Letting go within `dead_zone` of the place that's held calls the flick off.
 pub const dead_zone = 10.0
 pub const longest = 160.0
-const least_movement = 4.0
+
+// These are in screen pixels, since they allow for a hand. A press has to be within `reach` of the
+// needle, and is only a tap until it has moved by `wobble`.
+const reach = 36.0
+const wobble = 8.0
 
 // A slide that's a few degrees out wastes a lot of ink, so a pull that's near one snaps to it.
 const slide_snap = 7
@@ -20,19 +24,20 @@ pub type Pull {
 }
 
 // The place on the needle that's nearest to the pointer, if that's within reach.
-pub fn place_near(on: Needle, pointer: Vector, reach: F64) -> Place? {
+pub fn place_near(on: Needle, pointer: Vector, cells_per_pixel: F64) -> Place? {
   offset = (pointer - on.center()).dot(on.forward())
   place = (50.0 + 100.0 * offset / needle.length).round().to_int_clamped(0, 100)
-  if (pointer - on.along(flick.offset_of(place))).length() <= reach { place } else { none }
+  distance = (pointer - on.along(flick.offset_of(place))).length()
+  if distance <= reach * cells_per_pixel { place } else { none }
 }
 
-pub fn Pull.begin(on: Needle, pointer: Vector, reach: F64) -> Pull? {
-  Pull { place: try place_near(on, pointer, reach), pressed_at: pointer, pointer }
+pub fn Pull.begin(on: Needle, pointer: Vector, cells_per_pixel: F64) -> Pull? {
+  Pull { place: try place_near(on, pointer, cells_per_pixel), pressed_at: pointer, pointer }
 }
 
-pub fn Pull.move_to(edit self, pointer: Vector) {
+pub fn Pull.move_to(edit self, pointer: Vector, cells_per_pixel: F64) {
   @pointer = pointer
-  if (pointer - @pressed_at).length() >= least_movement { @has_moved = true }
+  if (pointer - @pressed_at).length() >= wobble * cells_per_pixel { @has_moved = true }
 }
 
 // The flick that letting go would make. A click beside the needle isn't one.

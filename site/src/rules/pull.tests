@@ -1,10 +1,12 @@
 import ./paper { middle }
 
+const cells_per_pixel = 0.7
+
 // Drags between two positions that are measured from the middle of a needle at this heading.
 fn dragged(from: (F64, F64), to: (F64, F64), degrees: Int = 0) -> Flick? {
   on = try Needle.at(middle, degrees * needle.degree)
-  var pull = try Pull.begin(on, middle + Vector { x: from.0, y: from.1 }, 25.0)
-  pull.move_to(middle + Vector { x: to.0, y: to.1 })
+  var pull = try Pull.begin(on, middle + Vector { x: from.0, y: from.1 }, cells_per_pixel)
+  pull.move_to(middle + Vector { x: to.0, y: to.1 }, cells_per_pixel)
   pull.flick(on)
 }
 
