@@ -1,6 +1,7 @@
 #!/usr/bin/env node
-// Drags the needle of the built page with each mouse button. Only the main one may flick it.
-// A page test can drag with that button alone, so this drives Chromium itself.
+// Drags the needle of the built page with each mouse button. Only the main one may flick it,
+// and only while it's held. A page test can drag with that button alone, and can't lose its
+// release, so this drives Chromium itself.
 import assert from "node:assert/strict";
 import { spawn } from "node:child_process";
 import { once } from "node:events";
@@ -58,15 +59,19 @@ async function waitForText(id, text) {
   assert.equal(await textOf(id), text);
 }
 
+// The mouse is this many cells right of the middle of the paper, and `buttons` are those now held.
+async function mouse(type, cells, button, buttons) {
+  const box = await evaluate(`document.getElementById("paper").getBoundingClientRect().toJSON()`);
+  const [x, y] = [box.x + (box.width * (250 + cells)) / 500, box.y + box.height / 2];
+  await send("Input.dispatchMouseEvent", { type, x, y, button, buttons, clickCount: 1 });
+}
+
 // Presses on the middle of the needle, pulls this many cells to the right, and lets go.
 async function drag(button, cells) {
-  const box = await evaluate(`document.getElementById("paper").getBoundingClientRect().toJSON()`);
   const held = { left: 1, right: 2, middle: 4 }[button];
-  const steps = [["mousePressed", 0, held], ["mouseMoved", cells, held], ["mouseReleased", cells, 0]];
-  for (const [type, offset, buttons] of steps) {
-    const [x, y] = [box.x + (box.width * (250 + offset)) / 500, box.y + box.height / 2];
-    await send("Input.dispatchMouseEvent", { type, x, y, button, buttons, clickCount: 1 });
-  }
+  await mouse("mousePressed", 0, button, held);
+  await mouse("mouseMoved", cells, button, held);
+  await mouse("mouseReleased", cells, button, 0);
 }
 
 try {
@@ -80,6 +85,17 @@ try {
     await sleep(300);
     assert.equal(await textOf("flicks"), "cells, in 0 flicks", `the ${button} button flicked it`);
   }
+
+  // A right click in the middle of a pull opens a menu, which takes both buttons' releases.
+  await mouse("mousePressed", 0, "left", 1);
+  await mouse("mouseMoved", -85, "left", 1);
+  await waitForText("next-area", "+313");
+  await mouse("mousePressed", -85, "right", 3);
+  await mouse("mouseMoved", 200, "none", 0);
+  await mouse("mousePressed", 200, "left", 1);
+  await mouse("mouseReleased", 200, "left", 0);
+  await sleep(300);
+  assert.equal(await textOf("flicks"), "cells, in 0 flicks", "a click after the menu flicked it");
 
   // The same gesture works with the main button, and the others have left no ink or grip behind.
   await drag("left", -85);
