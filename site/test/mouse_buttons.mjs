@@ -86,16 +86,22 @@ try {
     assert.equal(await textOf("flicks"), "cells, in 0 flicks", `the ${button} button flicked it`);
   }
 
-  // A right click in the middle of a pull opens a menu, which takes both buttons' releases.
-  await mouse("mousePressed", 0, "left", 1);
-  await mouse("mouseMoved", -85, "left", 1);
-  await waitForText("next-area", "+313");
-  await mouse("mousePressed", -85, "right", 3);
-  await mouse("mouseMoved", 200, "none", 0);
-  await mouse("mousePressed", 200, "left", 1);
-  await mouse("mouseReleased", 200, "left", 0);
-  await sleep(300);
-  assert.equal(await textOf("flicks"), "cells, in 0 flicks", "a click after the menu flicked it");
+  // The browser's menu takes the release. A right click opens it in the middle of a pull, and on a
+  // Mac, so does a press with Control, before the mouse has moved.
+  for (const hasMoved of [true, false]) {
+    await mouse("mousePressed", 0, "left", 1);
+    if (hasMoved) {
+      await mouse("mouseMoved", -85, "left", 1);
+      await waitForText("next-area", "+313");
+      await mouse("mousePressed", -85, "right", 3);
+    }
+
+    await mouse("mouseMoved", 200, "none", 0);
+    await mouse("mousePressed", 200, "left", 1);
+    await mouse("mouseReleased", 200, "left", 0);
+    await sleep(300);
+    assert.equal(await textOf("flicks"), "cells, in 0 flicks", "a click after the menu flicked it");
+  }
 
   // The same gesture works with the main button, and the others have left no ink or grip behind.
   await drag("left", -85);
