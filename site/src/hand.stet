@@ -1,4 +1,5 @@
 // What the player is doing with the pointer and the sliders.
+import browser
 import ./rules/flick { Flick, Place }
 import ./game
 import ./replay
@@ -55,7 +56,14 @@ pub fn press(event: PointerEvent) {
   @is_dialing = false
 }
 
+fn is_held_down(event: PointerEvent) -> Bool {
+  event.touch or browser.event_of(event.handle)?.as<MouseEvent>()?.buttons != 0
+}
+
 pub fn move(event: PointerEvent) {
+  // A button that's released over the browser's menu is never reported.
+  if @grip?.pointer_id == event.id and not is_held_down(event) { let_go() }
+
   if edit @grip is some(held) {
     if held.pointer_id == event.id { held.pull.move_to(position(event), cells_per_pixel(event)) }
   } else {
