@@ -61,3 +61,14 @@ test "changing the sheet in the middle of a pull drops the needle" {
   wait(2s)
   expect tab.has_text(css("[aria-selected=true]"), "Gate") and text_of(tab, "#area") == "0"
 }
+
+test "an unfinished turn outlasts a reload, and can still be undone" {
+  tab = open_tab("/")
+  drag(tab, (0.0, 0.0), (-85.0, 0.0))
+  drag(tab, (212.0, 0.0), (212.0, 85.0))
+  tab.reload()
+  wait(2s)
+  expect text_of(tab, "#flicks") == "cells, in 2 flicks" and text_of(tab, "#turned") == "48°"
+  tab.click("Undo")
+  expect text_of(tab, "#area") == "313"
+}

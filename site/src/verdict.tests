@@ -103,3 +103,19 @@ test "a turn that's put aside in its last glide counts when it ends, and only on
   tab.click(sheet("Gate"))
   expect text_of(tab, "#yardstick-best .cells") == "" and first_sheet_stars(tab) == "3 of 3 stars"
 }
+
+test "a turn still counts if its tab is closed during its last glide" {
+  set_time_limit(120s)
+  tab = open_tab("/")
+  play(tab, good_turn[..5])
+  tab.type("Place", "16")
+  tab.type("Angle", "-108")
+  tab.type("Strength", "57")
+  tab.click("Flick")
+  wait(300ms)
+  tab.close()
+
+  later = open_tab("/")
+  wait(2s)
+  expect text_of(later, "#yardstick-best .cells") == "17,357" and later.is_visible("Try again")
+}
