@@ -1,5 +1,6 @@
-import test_tabs { css, open_tab, wait }
-import ./helpers { canvas, drag, in_pixels, is_inked, pull, sheet, text_of }
+import random
+import test_tabs { BrowserTab, css, open_tab, wait }
+import ./helpers { canvas, dial, drag, in_pixels, is_inked, pull, sheet, text_of }
 
 with test_tabs
 
@@ -71,4 +72,42 @@ test "an unfinished turn outlasts a reload, and can still be undone" {
   expect text_of(tab, "#flicks") == "cells, in 2 flicks" and text_of(tab, "#turned") == "48°"
   tab.click("Undo")
   expect text_of(tab, "#area") == "313"
+}
+
+// The flicks, the ink and the rotation on two of the sheets.
+fn figures(tab: BrowserTab) -> List<Text> {
+  ["Gate", "Trio"].map(title => {
+    tab.click(sheet(title))
+    wait(2s)
+    text_of(tab, "#flicks, #area, #turned")
+  })
+}
+
+test "whatever has been done, each sheet is the same after a reload" {
+  set_time_limit(120s)
+  var rng = random.new(each(0..4))
+  (tab, onlooker) = (open_tab("/"), open_tab("/"))
+  onlooker.set_frame_rate(10)
+  tab.set_frame_rate(10)
+  for _ in 0..14 {
+    match rng.below(9) {
+      0 => tab.press("u")
+      1 => tab.press("c")
+      2 => tab.click(sheet("Trio"))
+      3 => tab.click(sheet("Gate"))
+      4 => tab.press("f")
+      5 => tab.click("Show me")
+      else => {
+        tab.press("escape")
+        dial(tab, rng.below(101), rng.below(361) - 180, 10 + rng.below(25))
+      }
+    }
+  }
+
+  before = figures(tab)
+
+  // A tab that only looks at a sheet mustn't save its own clean one over it.
+  _ = figures(onlooker)
+  tab.reload()
+  expect figures(tab) == before
 }
