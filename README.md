@@ -36,8 +36,10 @@ The brief left these open:
 - A cell that's partly crossed counts in full. The circle (31,416 cells) and the triangle (23,094)
   are the exact areas, so following one perfectly would stain slightly more than it.
 - Finishing earns a star, with a second for beating the circle and a third for the triangle.
-- Undo is free, and goes back up to 100 steps. Bests are kept in the browser, but a reload drops an
-  unfinished turn. Watching a replay never sets a best.
+- Undo is free, and goes back up to 100 steps. Watching a replay never sets a best.
+- Bests are kept in the browser, and so is each sheet's unfinished turn, whose last flick glides
+  again when it's reopened. Undo then goes back through its flicks, but not to an earlier turn. If
+  two tabs play the same sheet, the turn that was changed last is kept.
 - Saved bests are played again when they're read. A wrong area is corrected, and flicks that aren't
   a whole turn on their sheet count as no best.
 - A link holds up to 200 flicks and no score. The score is found by playing them.

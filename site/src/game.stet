@@ -13,9 +13,27 @@ const most_undos = 100
 
 data Work { attempt: Attempt, history: History<Attempt> }
 
+// Returns false if the flick is refused, and then there's no step to undo.
+fn Work.flick(edit self, tap: Flick) -> Bool {
+  if not @attempt.can_flick() { return false }
+  @history.record(@attempt)
+  @attempt.flick(tap)
+}
+
+fn Work.take_back(edit self) -> Bool { @history.undo(edit @attempt) }
+
+fn Work.start_over(edit self) {
+  @history.record(@attempt)
+  @attempt = Attempt(@attempt.pins)
+}
+
+// The flicks of each sheet's unfinished turn, by the sheet's name. A failure to save them isn't
+// announced, since the notice would come back at every flick.
+live unfinished = storage.slot("unfinished", Map<Text, List<Flick>>(), shows_notice: false)
+
 pub var sheet = Sheet.first
-pub var current = Attempt(Sheet.first.pins())
-var history = History<Attempt>.new(max_steps: most_undos)
+var work = resumed(Sheet.first, @unfinished.value)
+pub live current = @work.attempt
 
 // Neither Undo nor a change of sheets may leave an attempt among another sheet's pins.
 tested claim @current.pins == @sheet.pins()
@@ -27,30 +45,48 @@ live saved = storage.slot("bests", Bests(), from_text: Bests.read)
 pub live bests = @saved.value
 pub live best = @bests.on(@sheet)
 
-pub live can_undo = @history.can_undo()
+pub live can_undo = @work.history.can_undo()
 pub live is_clean = @current.flicks.is_empty()
 
+// Makes a sheet's saved flicks again. The last is left to glide, so that a turn which it completes
+// is finished like any other.
+fn resumed(on: Sheet, turns: Map<Text, List<Flick>>) -> Work {
+  var so_far = Work { attempt: Attempt(on.pins()), history: History.new(max_steps: most_undos) }
+  for tap in turns.get(on.name) else [] {
+    so_far.attempt.settle()
+    _ = so_far.flick(tap)
+  }
+
+  so_far
+}
+
+// Only a change is saved, so a tab that just looks at a sheet can't erase another tab's turn.
+fn save_progress() {
+  name = @sheet.name
+  flicks = if @current.is_complete() { List<Flick>() } else { @current.flicks }
+  @unfinished.change(it => it[name] = copy flicks)
+}
+
 pub fn choose(chosen: Sheet) {
-  @put_aside[@sheet] = Work { attempt: @current, history: @history }
-  work = @put_aside.swap_remove(chosen)
-    else Work { attempt: Attempt(chosen.pins()), history: History.new(max_steps: most_undos) }
+  @put_aside[@sheet] = @work
+  @work = @put_aside.swap_remove(chosen) else resumed(chosen, @unfinished.value)
   @sheet = chosen
-  @current = work.attempt
-  @history = work.history
 }
 
 pub fn flick(tap: Flick) {
-  if not @current.can_flick() { return }
-  @history.record(@current)
-  if @current.flick(tap) { sound.tap() }
+  if not @work.flick(tap) { return }
+  save_progress()
+  sound.tap()
 }
 
-pub fn take_back() { @history.undo(edit @current) }
+pub fn take_back() {
+  if @work.take_back() { save_progress() }
+}
 
 pub fn start_over() {
   if @is_clean { return }
-  @history.record(@current)
-  @current = Attempt(@sheet.pins())
+  @work.start_over()
+  save_progress()
 }
 
 task glide {
@@ -60,12 +96,13 @@ task glide {
   loop {
     (now, seconds) = await frames.next(last_frame)
     last_frame = now
-    sound.knock(@current.advance(seconds))
+    sound.knock(@work.attempt.advance(seconds))
     if @current.is_complete() { finish(@sheet, @current) }
   }
 }
 
 fn finish(played: Sheet, turn: Attempt) {
   @saved.change(it => it.offer(played, turn))
+  save_progress()
   sound.chime()
 }

@@ -111,3 +111,22 @@ test "whatever has been done, each sheet is the same after a reload" {
   tab.reload()
   expect figures(tab) == before
 }
+
+test "two tabs keep each other's sheets, and on the same sheet the later change is kept" {
+  (one, other) = (open_tab("/"), open_tab("/"))
+  dial(one, 100, -90, 40)
+  dial(other, 50, 0, 50)
+  one.click(sheet("Gate"))
+  dial(one, 50, 0, 40)
+  other.reload()
+  expect figures(other) == ["0°|273|cells, in 1 flick", "0°|313|cells, in 1 flick"]
+}
+
+test "an unfinished turn that's damaged gives a clean sheet" {
+  tab = open_tab("/")
+  damaged = each("nonsense", `{"first":[{"place":1,"angle":1,"strength":0}]}`)
+  tab.store(:local, "unfinished", damaged)
+  tab.reload()
+  drag(tab, (0.0, 0.0), (-85.0, 0.0))
+  expect text_of(tab, "#area") == "313"
+}
