@@ -80,7 +80,9 @@ Links and bests:
 - Offering an attempt replaces a sheet's best exactly when it's a complete turn, and is the first
   there or smaller than the best. The other sheets' bests stay as they were.
 - A best's flicks are a whole turn on its sheet, and its area is what they stain. That holds after
-  reading any saved text, and each offer keeps it so. The margin by which it won isn't covered.
+  reading any saved text, and each offer keeps it so.
+- Reading saved text that can be decoded loses no earned best.
+- A new best's margin is the old best's area less its own. A saved margin is taken on trust.
 
 The proofs are about site/src/rules/, and about calls that return. They don't rule out a panic, such
 as one from the checks below.
@@ -100,8 +102,7 @@ Only a bug could fail these, so each is a panic.
 - That simple slides and swings have the areas that geometry gives, and that the point is left of
   the eye at every heading that completes a turn.
 - That every sheet can earn three stars, and that the outline encloses as many cells as were counted.
-- That saved bests can be read back. Once the text is decoded, it's proved that no earned best is
-  lost.
+- That the text which is saved for the bests can be decoded again.
 - The page: gestures, the figures and drawings that it shows, Undo, saving, replays and links. That
   includes its giving the rules the right sheet and flicks. A script in site/test/ drags with the
   right and middle buttons, which are ignored.

@@ -50,6 +50,13 @@ pub fn Bests.new() -> Bests {
 pub fn Bests.read(text: Str) -> Bests? {
   claim if result is some(bests) { bests.are_earned() }
 
+  // Text that can be decoded is never refused, and nobody loses a best that they earned.
+  claim if json.try_decode<Bests>(text) is some(saved) {
+    result is some(bests) and every sheet: Sheet {
+      if saved.on(sheet) is some(best) and best.is_earned_on(sheet) { bests.on(sheet) == best }
+    }
+  }
+
   (try json.try_decode<Bests>(text)).checked()
 }
 
@@ -104,6 +111,14 @@ pub fn Bests.offer(edit self, sheet: Sheet, turn: Attempt) {
     @on(sheet) is some(best) and best.area == turn.blot.area and best.flicks == turn.flicks
   } else {
     identical(self, old self)
+  }
+
+  claim if turn.is_complete() and is_smaller and @on(sheet) is some(best) {
+    if old @on(sheet) is some(beaten) {
+      best.margin == beaten.area - best.area
+    } else {
+      best.margin is none
+    }
   }
 
   // Nobody loses a best, on this sheet or another, except to a smaller one.
