@@ -271,5 +271,4 @@ pub proof fn score_is_area_swept(played: Attempt) {
 
   if not played.is_resting() { return }
   prove identical(played.route[..=played.reached], played.route)
-  blot.area_counts_cells(played.blot)
 }

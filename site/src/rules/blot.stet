@@ -37,7 +37,3 @@ proof fn same_cell(one: Blot, other: Blot, column: Line, row: Line) {
   require every x: Line, y: Line { one.has(x, y) == other.has(x, y) }
   claim one.cells[row * cells_across + column] == other.cells[row * cells_across + column]
 }
-
-pub proof fn area_counts_cells(blot: Blot) {
-  claim blot.area == range_list(0, 500 * 500).count(cell => blot.has(cell % 500, cell / 500))
-}

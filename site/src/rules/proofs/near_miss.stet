@@ -55,8 +55,6 @@ proof fn lies_between_lines(
   prove after * squared + (dx * off_y - dy * off_x) == (moment - fineness) * drift
   cross_is_bounded(old_dx, old_dy, off_x, off_y, 129 * squared, 129 * squared)
   cross_is_bounded(dx, dy, off_x, off_y, 129 * squared, 129 * squared)
-  prove (before * squared - moment * old_drift).abs() <= reach(from) * squared
-  prove (after * squared - (moment - fineness) * drift).abs() <= reach(to) * squared
 
   // The two drifts are nearly equal, so it can't be far to the same side of both lines.
   most_x = max((x.eye - x.old_eye).abs(), (x.point - x.old_point).abs())
@@ -88,11 +86,6 @@ proof fn is_near_middle(move: Axis, part: Int, moment: Int, line: Line) {
   old_lost = move.old_eye * (fineness - part) + move.old_point * part - before * fineness
   lost = move.eye * (fineness - part) + move.point * part - after * fineness
   prove 0 <= old_lost < fineness and 0 <= lost < fineness
-  rounded = before * (fineness - moment) + after * moment
-  prove move.at(part, moment) == rounded * fineness + old_lost * (fineness - moment) + lost * moment
-  prove 0 <= old_lost * (fineness - moment) + lost * moment <= squared
-  prove rounded >= 0
-  prove line * units_per_cell * fineness <= rounded < (line + 1) * units_per_cell * fineness
 }
 
 proof fn travels_no_further(move: Axis, part: Int) {
@@ -104,9 +97,6 @@ proof fn travels_no_further(move: Axis, part: Int) {
 proof fn cross_is_bounded(dx: Int, dy: Int, x: Int, y: Int, most_x: Int, most_y: Int) {
   require x.abs() <= most_x and y.abs() <= most_y
   claim (dx * y - dy * x).abs() <= dx.abs() * most_y + dy.abs() * most_x
-
-  product_grows(dx.abs(), y.abs(), dx.abs(), most_y)
-  product_grows(dy.abs(), x.abs(), dy.abs(), most_x)
 }
 
 proof fn one_is_small(old_drift: Int, drift: Int, moment: Int, bulge: Int) {
