@@ -18,6 +18,23 @@ computer's turn, and **Copy link** makes a link that replays yours for a friend.
 
 It's written in Stet, whose pages are experimental. It has been tried only in Chromium.
 
+## Questions for the owner
+
+The brief doesn't settle these. Each says what's built, and then the alternative.
+
+1. **How far past 180° is still a half turn?** Up to 190°, so a needle that's nearly 10° off facing
+   backward is done. A narrower window would be truer and harder, and would void some bests and links.
+2. **Should the circle and the triangle be counted in cells, as a blot is?** They're the exact areas,
+   so a blot of just that shape, whose edge cells count in full, would lose to it by 1 or 2%.
+3. **Should a best outlive a change to the physics or the pins?** It's kept as flicks, so one that no
+   longer finishes is dropped, and is erased at the next save. Keeping its outline would save it,
+   but it could no longer be checked or watched.
+4. **Should one garbled best hide the others?** If any of the saved text can't be decoded, such as a
+   strength of 0, all five bests are set aside under "bests.unread". The page never writes such
+   text. Each sheet could have its own key.
+5. **Does a turn of more than 200 flicks need a link?** It can be a best, but Copy link refuses it, so
+   that a link can't freeze a friend's page.
+
 ## The rules
 
 The paper is 500 cells square, and the needle is 200 cells long.
@@ -42,6 +59,8 @@ The brief left these open:
   two tabs play the same sheet, the turn that was changed last is kept.
 - Saved bests are played again when they're read. A wrong area is corrected, and flicks that aren't
   a whole turn on their sheet count as no best.
+- A press is only a tap until it has moved 8 pixels. A pull whose release never reaches the page,
+  as when the browser's menu opens, is called off.
 - A link holds up to 200 flicks and no score. The score is found by playing them.
 
 ## What's proved
@@ -101,25 +120,26 @@ Only a bug could fail these, so each is a panic.
   that a glide ends within three seconds, and that a step moves an end less than 2½ cells.
 - That simple slides and swings have the areas that geometry gives, and that the point is left of
   the eye at every heading that completes a turn.
-- That every sheet can earn three stars, and that the outline encloses as many cells as were counted.
+- How many stars an area earns, and that every sheet can earn three.
+- That the outline encloses as many cells as were counted.
 - That the text which is saved for the bests can be decoded again.
-- The page: gestures, the figures and drawings that it shows, Undo, saving, replays and links. That
-  includes its giving the rules the right sheet and flicks. A script in site/test/ drags with the
-  right and middle buttons, which are ignored.
+- The page: gestures, the figures and drawings that it shows, Undo, saving bests and unfinished
+  turns, replays and links. That includes its giving the rules the right sheet and flicks. A script
+  in site/test/ drags with the right and middle buttons, which are ignored, and loses a release.
 
 The sounds aren't tested, beyond the Mute button being remembered.
 
 ## The code
 
 - site/src/rules/ has the rules, with no vars or views. Start with attempt.stet. sweep.stet says
-  which cells a step stains, and stretch.stet finds them. glide.stet is the physics. The longer
-  proofs are in its proofs/.
+  which cells a step stains, and stretch.stet and near_miss.stet find them. glide.stet is the
+  physics. The longer proofs are in its proofs/.
 - site/src/paint/ draws on the canvas.
 - The rest of site/src/ is the page. game.stet, hand.stet and replay.stet hold most of its state.
 
-Bests and links hold flicks, so a change to the physics or to a sheet's pins changes what they draw,
-and loses any that no longer make a whole turn. computer.tests fails if that happens to the
-computer's turns, which came from a random search that isn't kept here.
+Bests, links and unfinished turns hold flicks, so a change to the physics or to a sheet's pins
+changes what they draw, and loses any best or link that no longer makes a whole turn. computer.tests
+fails if that happens to the computer's turns, which came from a random search that isn't kept here.
 
 The page uses Stet's look, icons, tabs, dialog, toasts, tooltips, shortcuts and extra/undo. It leaves
 out extra/gestures, which reports pans and pinches where a pull needs the place that was pressed,
