@@ -18,23 +18,6 @@ computer's turn, and **Copy link** makes a link that replays yours for a friend.
 
 It's written in Stet, whose pages are experimental. It has been tried only in Chromium.
 
-## Questions for the owner
-
-The brief doesn't settle these. Each says what's built, and then the alternative.
-
-1. **How far past 180° is still a half turn?** Up to 190°, so a needle that's nearly 10° off facing
-   backward is done. A narrower window would be truer and harder, and would void some bests and links.
-2. **Should the circle and the triangle be counted in cells, as a blot is?** They're the exact areas,
-   so a blot of just that shape, whose edge cells count in full, would lose to it by 1 or 2%.
-3. **Should a best outlive a change to the physics or the pins?** It's kept as flicks, so one that no
-   longer finishes is dropped, and is erased at the next save. Keeping its outline would save it,
-   but it could no longer be checked or watched.
-4. **Should one garbled best hide the others?** If any of the saved text can't be decoded, such as a
-   strength of 0, all five bests are set aside under "bests.unread". The page never writes such
-   text. Each sheet could have its own key.
-5. **Does a turn of more than 200 flicks need a link?** It can be a best, but Copy link refuses it, so
-   that a link can't freeze a friend's page.
-
 ## The rules
 
 The paper is 500 cells square, and the needle is 200 cells long.
@@ -48,20 +31,46 @@ The paper is 500 cells square, and the needle is 200 cells long.
 The brief left these open:
 
 - The turn may go either way. It has to end at least 180° round and less than 190°, so a needle
-  that overshoots must be brought back.
+  that overshoots must be brought back, and one that's nearly 10° past backward is done.
 - The needle stops dead at the edge of the paper, so that no ink goes uncounted.
 - A cell that's partly crossed counts in full. The circle (31,416 cells) and the triangle (23,094)
-  are the exact areas, so following one perfectly would stain slightly more than it.
+  are the exact areas, so following one perfectly would stain 1 or 2% more than it.
 - Finishing earns a star, with a second for beating the circle and a third for the triangle.
 - Undo is free, and goes back up to 100 steps. Watching a replay never sets a best.
 - Bests are kept in the browser, and so is each sheet's unfinished turn, whose last flick glides
   again when it's reopened. Undo then goes back through its flicks, but not to an earlier turn. If
   two tabs play the same sheet, the turn that was changed last is kept.
 - Saved bests are played again when they're read. A wrong area is corrected, and flicks that aren't
-  a whole turn on their sheet count as no best.
+  a whole turn on their sheet count as no best. So a change to the physics or the pins drops any
+  best that no longer finishes, and the next save erases it.
+- If any of the bests' saved text can't be decoded, such as a strength of 0, all five are set aside
+  under "bests.unread". The page never writes such text.
 - A press is only a tap until it has moved 8 pixels. A pull whose release never reaches the page,
   as when the browser's menu opens, is called off.
-- A link holds up to 200 flicks and no score. The score is found by playing them.
+- A link holds up to 200 flicks and no score. The score is found by playing them. A longer turn can
+  be a best, but Copy link refuses it, so that a link can't freeze a friend's page.
+
+### Reworking a turn
+
+4. **However a turn was changed, its ink, score and rotation are exactly those of its listed flicks
+   played on a clean sheet,** and the cells in its list add up to its score.
+5. **A borrowed turn never becomes a best unless it's smaller than the turn that was borrowed.**
+
+- The list gives each flick's place, angle and strength, the cells that it added and the net degrees
+  after it. During a replay, it lists the replay's flicks.
+- A flick is blocked if a pin or the edge keeps both ends from moving a whole cell. One with a
+  strength under 5 wouldn't go that far on open paper, so it's never called blocked.
+- While the needle rests, any flick can be chosen, and then replaced, removed, or given a new flick
+  before it. The later flicks are made again, and any that come after the turn is complete are
+  dropped. A forecast never sets a best.
+- Escape, Cancel, a change of sheet or a replay calls a choice off, and puts the sliders back. Undo,
+  Redo, Clean sheet and Work on this call it off too, and then do what they always do.
+- Work on this puts the player's best, the computer's turn or a friend's in place of the current
+  turn. The last two are borrowed, and stay so until a clean sheet or another turn takes their place,
+  even if every flick is removed. So a borrowed turn is kept through a reload even when it's
+  complete, which the player's own is not.
+- Each change and each Work on this is one step of Undo. Undo and Redo bring a turn back as it was,
+  borrowed or not, and never take a best away. Any new step empties Redo, and so does a reload.
 
 ## What's proved
 
