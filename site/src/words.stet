@@ -29,7 +29,7 @@ pub fn advice(shown: Attempt) -> Text {
   if not shown.is_resting() { return "Gliding…" }
   if shown.is_complete() { return "The needle faces backward. The turn is complete." }
   if shown.flicks.is_empty() {
-    return "Tap near an end to spin the needle, or along it to slide it."
+    return "Pull back from an end to spin the needle, or along it to slide it."
   }
 
   if shown.rotation().abs() >= too_far { return "Too far. Bring it back by about {turned - 185}°." }
@@ -47,11 +47,21 @@ pub fn commentary(shown: Attempt) -> Text {
 
 // What a flick that's being lined up would do.
 pub fn outlook(before: Attempt, after: Attempt) -> Text {
+  if is_blocked(after) {
+    return if after.is_complete() {
+      "This flick is blocked, but it completes the turn."
+    } else {
+      "This flick is blocked by a pin or the edge."
+    }
+  }
+
   if after.is_complete() { return "This flick completes the turn." }
   if after.rotation().abs() >= too_far { return "This flick leaves the needle too far round." }
   if after.blot.area == before.blot.area { return "This flick is free." }
   "Red shows the fresh paper that this flick will stain."
 }
+
+fn is_blocked(after: Attempt) -> Bool { after.launches.last()?.is_blocked else false }
 
 // How the ink so far stands against a shape's area.
 pub fn gap(area: Int, other: Int) -> Text {

@@ -35,3 +35,12 @@ expect against_shapes(31_417)
   == "That's a little more than the circle, and 36% more than the triangle."
 
 expect against_shapes(23_094) == "That's 26% less than the circle, and the same as the triangle."
+
+test "the outlook doesn't call a blocked flick free" {
+  slide = Flick { place: 50, angle: 0, strength: 100 }
+  at_the_edge = Attempt.replay([], [slide])
+  expect outlook(at_the_edge, at_the_edge.after(slide))
+    == "This flick is blocked by a pin or the edge."
+}
+
+expect advice(swung([])).starts_with("Pull ")

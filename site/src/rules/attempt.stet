@@ -14,11 +14,15 @@ pub const too_far = 190 * degree
 
 const start = Needle.at(paper.middle, 0) else panic("the paper is too small for the needle")
 
+// The score and the rotation as a flick was made, and whether that flick was blocked.
+pub data Launch { area: Int, rotation: Int, is_blocked: Bool }
+
 // The route is every position that the needle has taken, and after `reached`, those that it has
 // yet to take. Frames only decide when it gets to each, so they can't change what's stained.
 pub type Attempt {
   pub readonly pins: List<Vector>,
   pub readonly flicks: List<Flick> = [],
+  pub readonly launches: List<Launch> = [],
   pub readonly route: List<Step>,
   pub readonly reached: Int = 0,
   pub readonly blot: Blot,
@@ -45,6 +49,12 @@ pub type Attempt {
   // Each total has just the moves that went its way, so the two can't grow alike.
   claim @clockwise == turning(@route[..=@reached], 1)
   claim @counterclockwise == turning(@route[..=@reached], -1)
+  // Each flick was made with the score and the rotation that the flicks before it leave.
+  claim @launches.size == @flicks.size
+  claim every i, launch in @launches {
+    launch.area == area_after(@pins, @flicks[..i])
+      and launch.rotation == rotation_after(@pins, @flicks[..i])
+  }
   // Time passing changes nothing but how far along its route the needle is.
   claim every method except [flick] {
     identical(@pins, old @pins) and @flicks == old @flicks and identical(@route, old @route)
@@ -83,6 +93,16 @@ pub spec fn area_swept(route: [Step]) -> Int {
   opaque
 
   range_list(0, 500 * 500).count(cell => is_swept(route, cell % 500, cell / 500))
+}
+
+// The score and the net rotation once these flicks have been played on a clean sheet.
+pub spec fn area_after(pins: [Vector], flicks: [Flick]) -> Int {
+  area_swept(route_of(pins, flicks))
+}
+
+pub spec fn rotation_after(pins: [Vector], flicks: [Flick]) -> Int {
+  route = route_of(pins, flicks)
+  route[route.size - 1].needle.heading
 }
 
 // How far the needle turns one way along a route. `way` is 1 for clockwise, and -1 for the other.
@@ -174,7 +194,11 @@ pub fn Attempt.flick(edit self, tap: Flick) -> Bool {
   claim if result { @seconds_gliding == 0.0 }
 
   if not @can_flick() { return false }
-  @route.append(glide.path(@needle(), tap, @pins))
+  proof score_is_area_swept(self)
+  steps = glide.path(@needle(), tap, @pins)
+  is_blocked = glide.is_blocked(@needle(), tap, steps)
+  @launches.push(Launch { area: @blot.area, rotation: @rotation(), is_blocked })
+  @route.append(steps)
   @flicks.push(tap)
   @seconds_gliding = 0.0
   true

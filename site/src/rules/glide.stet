@@ -165,3 +165,14 @@ pub fn path(start: Needle, tap: Flick, pins: [Vector]) -> List<Step> {
 
   steps
 }
+
+// Whether a pin or the edge kept both ends within a cell of `start`, all along a flick's path. A
+// flick that's too gentle to go a cell on open paper hasn't been kept from anything.
+pub fn is_blocked(start: Needle, tap: Flick, steps: [Step]) -> Bool {
+  speed = top_speed * F64(tap.strength) / 100.0
+  speed * speed / (2.0 * friction) >= 1.0 and steps.all(step => {
+    is_within_a_cell(start.eye, step.needle.eye) and is_within_a_cell(start.point, step.needle.point)
+  })
+}
+
+fn is_within_a_cell(a: Spot, b: Spot) -> Bool { (a.position() - b.position()).length() < 1.0 }

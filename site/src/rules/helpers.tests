@@ -1,5 +1,7 @@
 // What the tests of the rules share.
 import ./blot { Blot }
+import ./flick { Flick }
+import ./notation
 import ./paper { Patch }
 
 pub fn blot_of(patches: [Patch]) -> Blot {
@@ -11,4 +13,13 @@ pub fn blot_of(patches: [Patch]) -> Blot {
   }
 
   blot
+}
+
+pub fn flicks_of(written: Str) -> List<Flick> {
+  notation.parse_flicks(written) else panic("the flicks are misspelled")
+}
+
+// A complete turn on the first sheet, which stains 18,876 cells.
+pub fn rough_turn() -> List<Flick> {
+  flicks_of("20.-90.55_10.-170.35_80.120.55_90.10.40_20.-10.30_15.-110.55")
 }
