@@ -44,7 +44,7 @@ button:not(.primary, .plain, [role="tab"], :disabled):hover { background: var(--
 .desk [role="tabpanel"] { position: relative; container-type: inline-size; margin: 0; padding: 0 }
 .toolbar { display: flex; gap: 0.4rem }
 .toolbar > button { flex: auto }
-.panel { grid-area: panel; display: grid; gap: 1rem; align-content: start }
+.panel { grid-area: panel; display: grid; grid-template-columns: 100%; gap: 1rem; align-content: start }
 
 .notice {
   padding: 0.7rem 0.9rem 0.8rem;

@@ -4,6 +4,7 @@ import widgets/tabs
 import widgets/toasts
 import widgets/tooltips
 import ./desk
+import ./flick_list { FlickList }
 import ./game
 import ./gauges { Gauges }
 import ./hand
@@ -85,6 +86,7 @@ view Page() {
       } else {
         <Sliders/>
       }
+      <FlickList/>
     </div>
     if @shows_help {
       <Help on.close={@shows_help = false}><shortcuts.Sheet commands={commands}/></Help>

@@ -53,6 +53,16 @@ pub const better_turn: List<(Int, Int, Int)> = [
   (83, -132, 47),
 ]
 
+// This one stains 18,876 cells, and has room for improvement.
+pub const rough_turn: List<(Int, Int, Int)> = [
+  (20, -90, 55), (10, -170, 35), (80, 120, 55), (90, 10, 40), (20, -10, 30), (15, -110, 55),
+]
+
+// One column of the list of flicks.
+pub fn listed(tab: BrowserTab, heading: Str) -> List<Text> {
+  tab.texts(css("#flick-list td[data-label={heading}]"))
+}
+
 pub fn play(tab: BrowserTab, turn: [(Int, Int, Int)]) {
   tab.set_frame_rate(10)
   for (place, angle, strength) in turn { dial(tab, place, angle, strength) }

@@ -67,10 +67,10 @@ b { font-size: 0.8rem; color: var(--paper) }
 .over .bar span { background: var(--red) }
 .over .gap { color: var(--red) }
 
-/* A tall window has room for larger pictures, two by two. */
-@media (min-width: 40rem) and (min-height: 52rem) and (orientation: landscape) {
+/* A tall window has room for larger pictures, two by two, above the list of flicks. */
+@media (min-width: 40rem) and (min-height: 72rem) and (orientation: landscape) {
   ul { grid-auto-flow: row; grid-auto-rows: 1fr; grid-template-columns: 1fr 1fr }
-  svg { height: clamp(4.6rem, 50dvh - 20.5rem, 10rem) }
+  svg { height: clamp(4.6rem, 50dvh - 30.5rem, 10rem) }
 }
 
 /* On a phone, the sliders come first, so that they're on the screen with the paper. */

@@ -171,7 +171,8 @@ pub fn path(start: Needle, tap: Flick, pins: [Vector]) -> List<Step> {
 pub fn is_blocked(start: Needle, tap: Flick, steps: [Step]) -> Bool {
   speed = top_speed * F64(tap.strength) / 100.0
   speed * speed / (2.0 * friction) >= 1.0 and steps.all(step => {
-    is_within_a_cell(start.eye, step.needle.eye) and is_within_a_cell(start.point, step.needle.point)
+    is_within_a_cell(start.eye, step.needle.eye)
+      and is_within_a_cell(start.point, step.needle.point)
   })
 }
 

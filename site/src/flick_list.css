@@ -1,0 +1,19 @@
+.flick-list {
+  max-height: 19.5rem;
+  margin: 0;
+  padding: 0;
+  border: 1px solid var(--line);
+  border-radius: 0.4rem;
+  font-size: 0.8rem;
+}
+
+.flick-list :global(table) { width: 100%; min-width: 0; font-size: inherit }
+.flick-list :global(:is(th, td)) { height: 1.75rem; padding: 0 0.5rem 0 0; border-color: var(--line) }
+.flick-list :global(th) { font-size: 0.75rem; background: var(--raised); color: var(--quiet) }
+.flick-list :global(td) { background: none }
+.flick-list :global(th:nth-child(5)) { width: 24% }
+.blocked { color: var(--red) }
+
+@media (pointer: coarse) {
+  .flick-list :global(td) { height: 2.4rem }
+}

@@ -1,0 +1,81 @@
+// The turn's flicks in order, with what each one did.
+import browser
+import fields
+import extra/data_table
+import ./replay
+import ./rules/ledger
+import ./words
+
+data Row {
+  number: Int,
+  place: Int,
+  angle: Int,
+  strength: Int,
+  cells: Int,
+  turned: Int,
+  is_blocked: Bool,
+}
+
+Row is fields.Fields
+
+live entries = ledger.of(replay.shown)
+live rows = List.filled_by(@entries.size, i => row_of(i + 1, @entries[i]))
+
+fn row_of(number: Int, entry: ledger.Entry) -> Row {
+  Row {
+    number,
+    place: entry.tap.place,
+    angle: entry.tap.angle,
+    strength: entry.tap.strength,
+    cells: entry.cells,
+    turned: words.degrees(entry.rotation),
+    is_blocked: entry.is_blocked,
+  }
+}
+
+// The order of the flicks is the turn, so no column sorts.
+live columns = [
+  ("number", "Flick"), ("place", "Place"), ("angle", "Angle"), ("strength", "Strength"),
+  ("cells", "Cells"), ("turned", "Turned"),
+].map(((field, label)) => data_table.column(field, label, sortable: false))
+
+// `Window.scroll_to_row` would scroll the page too, and take the paper off a phone's screen.
+fn show_row(at: Int) {
+  box = document.element("div#flick-list")
+  share = F64(at) / F64(max(1, @rows.size - 1))
+  box.scroll_top = share * F64(box.scroll_height - box.client_height)
+}
+
+pub view FlickList() {
+  live table = data_table.table(@rows, row => "{row.number}", @columns, is_paged: false)
+
+  task show_the_gliding_flick {
+    run while not replay.shown.is_resting()
+
+    await next_draw()
+    show_row(@rows.size - 1)
+  }
+
+  <data_table.Table
+    table={@table}
+    label="Flicks"
+    empty="Your flicks will be listed here."
+    cards={false}
+    id="flick-list"
+    class="flick-list"
+  >
+    view cell(row, field) {
+      match field {
+        "number" => "{row.number}"
+        "place" => "{row.place}%"
+        "angle" => "{row.angle}°"
+        "strength" => "{row.strength}%"
+        "cells" => {
+          if row.is_blocked { <span class="blocked">"blocked "</span> }
+          "{row.cells.with_commas()}"
+        }
+        else => "{row.turned}°"
+      }
+    }
+  </data_table.Table>
+}
