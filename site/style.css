@@ -43,7 +43,7 @@ button:not(.primary, .plain, [role="tab"], :disabled):hover { background: var(--
 .desk { grid-area: desk; position: sticky; top: 0.5rem; align-self: start }
 .desk [role="tabpanel"] { position: relative; container-type: inline-size; margin: 0; padding: 0 }
 .toolbar { display: flex; gap: 0.4rem }
-.toolbar > button { flex: auto }
+.toolbar > button { flex: auto; gap: 0.25rem; padding-inline: 0.25rem; font-size: 0.8rem }
 .panel { grid-area: panel; display: grid; grid-template-columns: 100%; gap: 1rem; align-content: start }
 
 .notice {

@@ -26,12 +26,13 @@ live advice = if replay.playing is some(watched) {
   words.advice(game.current)
 }
 
-type Command = flick | stop | undo | clean_sheet | help
+type Command = flick | stop | undo | redo | clean_sheet | help
 
 const commands: List<shortcuts.Command<Command>> = [
   shortcuts.Command { id: :flick, label: "Flick as the sliders say", keys: "f" },
   shortcuts.Command { id: :stop, label: "Stop aiming or watching", keys: "escape" },
   shortcuts.Command { id: :undo, label: "Undo", keys: "u" },
+  shortcuts.Command { id: :redo, label: "Redo", keys: "r" },
   shortcuts.Command { id: :clean_sheet, label: "Take a clean sheet", keys: "c" },
   shortcuts.Command { id: :help, label: "Show this help", keys: "?" },
 ]
@@ -49,6 +50,7 @@ fn run(command: Command) {
     :flick => hand.flick_as_set()
     :stop => hand.stop_aiming()
     :undo => game.take_back()
+    :redo => game.bring_back()
     :clean_sheet => game.start_over()
     :help => @shows_help = true
   }
@@ -100,6 +102,9 @@ view Toolbar() {
   <div class="toolbar">
     <button disabled={replay.is_on or not game.can_undo} on.click={game.take_back()}>
       <Icon name={icons.undo_2}/>"Undo"
+    </button>
+    <button disabled={replay.is_on or not game.can_redo} on.click={game.bring_back()}>
+      <Icon name={icons.redo_2}/>"Redo"
     </button>
     <button disabled={replay.is_on or game.is_clean} on.click={game.start_over()}>
       <Icon name={icons.file}/>"Clean sheet"

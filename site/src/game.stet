@@ -22,6 +22,8 @@ fn Work.flick(edit self, tap: Flick) -> Bool {
 
 fn Work.take_back(edit self) -> Bool { @history.undo(edit @attempt) }
 
+fn Work.bring_back(edit self) -> Bool { @history.redo(edit @attempt) }
+
 fn Work.start_over(edit self) {
   @history.record(@attempt)
   @attempt = Attempt(@attempt.pins)
@@ -46,6 +48,7 @@ pub live bests = @saved.value
 pub live best = @bests.on(@sheet)
 
 pub live can_undo = @work.history.can_undo()
+pub live can_redo = @work.history.can_redo()
 pub live is_clean = @current.flicks.is_empty()
 
 // Makes a sheet's saved flicks again. The last is left to glide, so that a turn which it completes
@@ -81,6 +84,10 @@ pub fn flick(tap: Flick) {
 
 pub fn take_back() {
   if @work.take_back() { save_progress() }
+}
+
+pub fn bring_back() {
+  if @work.bring_back() { save_progress() }
 }
 
 pub fn start_over() {

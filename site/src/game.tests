@@ -36,6 +36,41 @@ test "a clean sheet can be undone too" {
   expect text_of(tab, "#area") == "313"
 }
 
+test "Redo brings back what was undone, and saves it" {
+  tab = open_tab("/")
+  dial(tab, 50, 0, 50)
+  dial(tab, 100, -90, 50)
+  expect tab.is_disabled("Redo")
+  for _ in 0..2 { tab.press("u") }
+  tab.click("Redo")
+  expect text_of(tab, "#turned, #area") == "0°|313"
+  tab.press("r")
+  expect text_of(tab, "#turned") == "48°" and tab.is_disabled("Redo")
+  tab.reload()
+  expect text_of(tab, "#flicks") == "cells, in 2 flicks"
+}
+
+test "any new step empties Redo" {
+  tab = open_tab("/")
+  dial(tab, 50, 0, 50)
+  dial(tab, 50, 180, 20)
+  tab.press("u")
+  expect tab.is_enabled("Redo")
+  tab.press(each("f", "c"))
+  expect tab.is_disabled("Redo")
+}
+
+test "a flick that's undone in its glide goes on gliding when it's redone" {
+  tab = open_tab("/")
+  tab.press("f")
+  wait(200ms)
+  tab.press("u")
+  tab.press("r")
+  expect text_of(tab, "#advice") == "Gliding…"
+  wait(2s)
+  expect text_of(tab, "#turned") == "48°"
+}
+
 test "each sheet has its own pins, ink and Undo" {
   tab = open_tab("/")
   drag(tab, (0.0, 0.0), (-85.0, 0.0))
