@@ -22,6 +22,8 @@ live advice = if replay.playing is some(watched) {
   words.commentary(watched.attempt)
 } else if hand.forecast is some(after) {
   words.outlook(game.current, after)
+} else if game.choice is some(choice) {
+  words.instruction(choice.at, hand.is_inserting)
 } else {
   words.advice(game.current)
 }
@@ -30,7 +32,7 @@ type Command = flick | stop | undo | redo | clean_sheet | help
 
 const commands: List<shortcuts.Command<Command>> = [
   shortcuts.Command { id: :flick, label: "Flick as the sliders say", keys: "f" },
-  shortcuts.Command { id: :stop, label: "Stop aiming or watching", keys: "escape" },
+  shortcuts.Command { id: :stop, label: "Stop aiming, reworking or watching", keys: "escape" },
   shortcuts.Command { id: :undo, label: "Undo", keys: "u" },
   shortcuts.Command { id: :redo, label: "Redo", keys: "r" },
   shortcuts.Command { id: :clean_sheet, label: "Take a clean sheet", keys: "c" },
@@ -48,7 +50,7 @@ fn run(command: Command) {
 
   match command {
     :flick => hand.flick_as_set()
-    :stop => hand.stop_aiming()
+    :stop => hand.call_off()
     :undo => game.take_back()
     :redo => game.bring_back()
     :clean_sheet => game.start_over()
@@ -83,7 +85,7 @@ view Page() {
       <Yardsticks area={replay.shown.blot.area}/>
       if replay.playing is some(watched) {
         <replay.Banner watched={watched}/>
-      } else if game.current.is_complete() {
+      } else if game.at_hand.is_complete() {
         <Verdict/>
       } else {
         <Sliders/>

@@ -1,7 +1,9 @@
 // The canvas, which is painted again whenever something on it changes.
 import browser
+import ./game
 import ./hand
 import ./replay
+import ./rules/flick { Flick }
 import ./rules/outline
 import ./paint/aim
 import ./paint/marks
@@ -13,7 +15,13 @@ import ./yardsticks
 var pixels = cells_across
 
 live edge = outline.of(replay.shown.blot)
-live arrow = if replay.is_on { replay.upcoming } else { hand.aim }
+live arrow: Flick? = if replay.is_on {
+  replay.upcoming
+} else if game.choice is not none and not hand.is_pulling {
+  hand.setting
+} else {
+  hand.aim
+}
 
 fn follow_size(canvas: HTMLCanvasElement) {
   ResizeObserver(
@@ -35,7 +43,7 @@ fn paint(pen: CanvasRenderingContext2D) {
   marks.ink(pen, replay.shown, @edge)
   if yardsticks.traced is some(traced) { marks.tracing_border(pen, traced.edge) }
   if hand.forecast is some(after) { things.ghost_needle(pen, after.needle()) }
-  if replay.shown.flicks.is_empty() and hand.can_aim and hand.aim is none {
+  if replay.shown.flicks.is_empty() and hand.can_aim and @arrow is none {
     aim.invitation(pen, lying)
   }
 

@@ -12,6 +12,10 @@
 .flick-list :global(th) { font-size: 0.75rem; background: var(--raised); color: var(--quiet) }
 .flick-list :global(td) { background: none }
 .flick-list :global(th:nth-child(5)) { width: 24% }
+.flick-list :global(tr:has([aria-current="true"]) td) { background: var(--ink) }
+.flick-list :global(tr:has(:enabled:not([aria-current="true"])):hover td) { background: var(--raised) }
+button { display: inline-flex; gap: 0.35rem; align-items: center; font-weight: 600 }
+button :global(svg) { width: 0.7rem; height: 0.7rem; color: var(--quiet) }
 .blocked { color: var(--red) }
 
 @media (pointer: coarse) {

@@ -2,6 +2,9 @@
 import browser
 import fields
 import extra/data_table
+import icons { Icon }
+import ./game
+import ./hand
 import ./replay
 import ./rules/ledger
 import ./words
@@ -18,7 +21,7 @@ data Row {
 
 Row is fields.Fields
 
-live entries = ledger.of(replay.shown)
+live entries = ledger.of(if replay.is_on { replay.shown } else { game.current })
 live rows = List.filled_by(@entries.size, i => row_of(i + 1, @entries[i]))
 
 fn row_of(number: Int, entry: ledger.Entry) -> Row {
@@ -38,6 +41,12 @@ live columns = [
   ("number", "Flick"), ("place", "Place"), ("angle", "Angle"), ("strength", "Strength"),
   ("cells", "Cells"), ("turned", "Turned"),
 ].map(((field, label)) => data_table.column(field, label, sortable: false))
+
+fn choose(at: Int) {
+  hand.choose_flick(at)
+  Window.focus("slider-Place")
+  Window.scroll_into_view("paper")
+}
 
 // `Window.scroll_to_row` would scroll the page too, and take the paper off a phone's screen.
 fn show_row(at: Int) {
@@ -66,7 +75,17 @@ pub view FlickList() {
   >
     view cell(row, field) {
       match field {
-        "number" => "{row.number}"
+        "number" => {
+          <button
+            class="plain row-link"
+            aria-label="Rework flick {row.number}"
+            aria-current={game.choice?.at == row.number - 1}
+            disabled={not hand.can_choose}
+            on.click={choose(row.number - 1)}
+          >
+            <Icon name={icons.pencil}/>"{row.number}"
+          </button>
+        }
         "place" => "{row.place}%"
         "angle" => "{row.angle}°"
         "strength" => "{row.strength}%"

@@ -4,6 +4,7 @@ import extra/undo { History }
 import ./frames
 import ./rules/attempt { Attempt }
 import ./rules/flick { Flick }
+import ./rules/rework { Change }
 import ./rules/score { Bests }
 import ./rules/sheets { Sheet }
 import ./sound
@@ -11,7 +12,11 @@ import ./sound
 // Each step back keeps a whole sheet of cells.
 const most_undos = 100
 
-data Work { attempt: Attempt, history: History<Attempt> }
+// A flick that's being reworked, and the attempt as it stood just before that flick.
+pub data Choice { at: Int, tap: Flick, before: Attempt }
+
+// `dropped` counts the flicks that the latest step dropped.
+data Work { attempt: Attempt, history: History<Attempt>, choice: Choice? = none, dropped: Int = 0 }
 
 // Returns false if the flick is refused, and then there's no step to undo.
 fn Work.flick(edit self, tap: Flick) -> Bool {
@@ -20,13 +25,22 @@ fn Work.flick(edit self, tap: Flick) -> Bool {
   @attempt.flick(tap)
 }
 
-fn Work.take_back(edit self) -> Bool { @history.undo(edit @attempt) }
+fn Work.take_back(edit self) -> Bool {
+  if not @history.undo(edit @attempt) { return false }
+  (@choice, @dropped) = (none, 0)
+  true
+}
 
-fn Work.bring_back(edit self) -> Bool { @history.redo(edit @attempt) }
+fn Work.bring_back(edit self) -> Bool {
+  if not @history.redo(edit @attempt) { return false }
+  (@choice, @dropped) = (none, 0)
+  true
+}
 
-fn Work.start_over(edit self) {
-  @history.record(@attempt)
-  @attempt = Attempt(@attempt.pins)
+// Puts another attempt on the sheet, as one step of Undo.
+fn Work.put(edit self, take next: Attempt, dropped: Int = 0) {
+  @history.record(replace(edit @attempt, next))
+  (@choice, @dropped) = (none, dropped)
 }
 
 // The flicks of each sheet's unfinished turn, by the sheet's name. A failure to save them isn't
@@ -36,9 +50,19 @@ live unfinished = storage.slot("unfinished", Map<Text, List<Flick>>(), shows_not
 pub var sheet = Sheet.first
 var work = resumed(Sheet.first, @unfinished.value)
 pub live current = @work.attempt
+pub live choice = @work.choice
+pub live dropped = @work.dropped
+
+// The attempt whose needle the player aims at.
+pub live at_hand: Attempt = if @choice is some(choice) { choice.before } else { @current }
 
 // Neither Undo nor a change of sheets may leave an attempt among another sheet's pins.
 tested claim @current.pins == @sheet.pins()
+
+// Nor may a choice outlast the turn that it was made in.
+tested claim if @choice is some(choice) {
+  @current.is_resting() and @current.flicks[..=choice.at] == choice.before.flicks + [choice.tap]
+}
 
 // The other sheets wait here as they were left.
 var put_aside = Map<Sheet, Work>()
@@ -71,6 +95,7 @@ fn save_progress() {
 }
 
 pub fn choose(chosen: Sheet) {
+  call_off()
   @put_aside[@sheet] = @work
   @work = @put_aside.swap_remove(chosen) else resumed(chosen, @unfinished.value)
   @sheet = chosen
@@ -80,6 +105,24 @@ pub fn flick(tap: Flick) {
   if not @work.flick(tap) { return }
   save_progress()
   sound.tap()
+}
+
+pub fn choose_flick(at: Int) {
+  @work.choice = Choice { at, tap: @current.flicks[at], before: rework.before(@current, at) }
+}
+
+pub fn call_off() { @work.choice = none }
+
+pub fn change_chosen(change: Change) {
+  chosen = @choice else return
+  made = rework.apply(@current, chosen.at, change)
+  @work.put(made.turn, dropped: made.dropped)
+  if @current.is_complete() {
+    finish(@sheet, @current)
+  } else {
+    save_progress()
+    sound.tap()
+  }
 }
 
 pub fn take_back() {
@@ -92,7 +135,7 @@ pub fn bring_back() {
 
 pub fn start_over() {
   if @is_clean { return }
-  @work.start_over()
+  @work.put(Attempt(@sheet.pins()))
   save_progress()
 }
 

@@ -5,6 +5,7 @@ import ./game
 import ./replay
 import ./rules/paper
 import ./rules/pull { Pull }
+import ./rules/rework { Change }
 import ./rules/vector { Vector }
 
 // Only the pointer that took hold of the needle can move it or let it go.
@@ -17,7 +18,12 @@ var hovered: Place? = none
 var dialed = Flick { place: 100, angle: -90, strength: 50 }
 var is_dialing = false
 
-pub live can_aim = game.current.can_flick() and not replay.is_on
+// While a flick is chosen, the sliders set this instead, so that calling it off puts them back.
+var trial: Flick? = none
+pub var is_inserting = false
+
+pub live can_choose = game.current.is_resting() and not replay.is_on
+pub live can_aim = game.at_hand.can_flick() and not replay.is_on
 pub live is_pulling = @grip is not none
 
 // The place on the needle that's held, or that a press would take hold of.
@@ -31,17 +37,21 @@ pub live touched: Place? = if @grip is some(held) {
 
 // The flick that's being lined up.
 pub live aim: Flick? = if @grip is some(held) {
-  held.pull.flick(game.current.needle())
+  held.pull.flick(game.at_hand.needle())
 } else if @is_dialing and @can_aim {
-  @dialed
+  @on_sliders
 } else {
   none
 }
 
-// What the sliders show.
-pub live setting = @aim else @dialed
+// What the sliders show, during a pull and otherwise.
+pub live setting = @aim else @on_sliders
+live on_sliders: Flick = if game.choice is some(choice) { @trial else choice.tap } else { @dialed }
 
-pub live forecast = @aim.map(tap => game.current.after(tap))
+// What letting go, or pressing the sliders' button, would do to the chosen flick.
+pub live change: Change = if @is_inserting { :insert(@setting) } else { :replace(@setting) }
+
+pub live forecast = @aim.map(tap => game.at_hand.after(tap))
 
 fn cells_per_pixel(event: PointerEvent) -> F64 { F64(paper.cells_across) / event.width }
 
@@ -51,7 +61,7 @@ fn position(event: PointerEvent) -> Vector {
 
 pub fn press(event: PointerEvent) {
   if event.button != 0 or @is_pulling or not @can_aim { return }
-  begun = Pull.begin(game.current.needle(), position(event), cells_per_pixel(event)) else return
+  begun = Pull.begin(game.at_hand.needle(), position(event), cells_per_pixel(event)) else return
   @grip = Grip { pointer_id: event.id, pull: begun }
   @is_dialing = false
 }
@@ -67,7 +77,7 @@ pub fn move(event: PointerEvent) {
   if edit @grip is some(held) {
     if held.pointer_id == event.id { held.pull.move_to(position(event), cells_per_pixel(event)) }
   } else {
-    @hovered = pull.place_near(game.current.needle(), position(event), cells_per_pixel(event))
+    @hovered = pull.place_near(game.at_hand.needle(), position(event), cells_per_pixel(event))
   }
 }
 
@@ -79,18 +89,32 @@ pub fn release(event: PointerEvent) {
 
 pub fn dial(tap: Flick) {
   let_go()
-  @dialed = tap
+  if game.choice is none { @dialed = tap } else { @trial = tap }
   @is_dialing = true
 }
 
 pub fn flick_as_set() {
   @dialed = @setting
-  game.flick(@dialed)
+  if game.choice is none { game.flick(@dialed) } else { game.change_chosen(@change) }
 }
 
-pub fn stop_aiming() {
+pub fn choose_flick(at: Int) {
+  if not @can_choose or not (0 <= at < game.current.flicks.size) { return }
+  game.choose_flick(at)
+  stop_aiming()
+  (@trial, @is_inserting) = (none, false)
+}
+
+pub fn set_inserting(is_inserting: Bool) { @is_inserting = is_inserting }
+
+fn stop_aiming() {
   let_go()
   @is_dialing = false
+}
+
+pub fn call_off() {
+  stop_aiming()
+  game.call_off()
 }
 
 pub fn leave() { @hovered = none }
@@ -114,4 +138,11 @@ task let_go_when_the_needle_changes {
   restart on game.sheet, game.current.flicks, replay.is_on
 
   let_go()
+}
+
+// However a choice ends, the aim that was taken for it ends too.
+task stop_aiming_after_a_choice {
+  run while game.choice is none
+
+  stop_aiming()
 }

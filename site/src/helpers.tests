@@ -1,5 +1,7 @@
 // Steps that the page tests share. Positions are in cells from the middle of the paper.
-import test_tabs { BrowserTab, css, wait }
+import json
+import test_tabs { BrowserTab, css, open_blank_tab, wait }
+import ./rules/flick { Flick }
 
 pub fn canvas() -> Text { css("canvas") }
 
@@ -34,11 +36,15 @@ pub fn is_inked(tab: BrowserTab, x: F64, y: F64) -> Bool {
   color.a > 200 and color.b > color.r + 50
 }
 
-// Makes a flick with the sliders, and waits for the needle to rest.
-pub fn dial(tab: BrowserTab, place: Int, angle: Int, strength: Int) {
+pub fn set_sliders(tab: BrowserTab, place: Int, angle: Int, strength: Int) {
   tab.type("Place", "{place}")
   tab.type("Angle", "{angle}")
   tab.type("Strength", "{strength}")
+}
+
+// Makes a flick with the sliders, and waits for the needle to rest.
+pub fn dial(tab: BrowserTab, place: Int, angle: Int, strength: Int) {
+  set_sliders(tab, place, angle, strength)
   tab.click("Flick")
   wait(2s)
 }
@@ -71,4 +77,27 @@ pub fn play(tab: BrowserTab, turn: [(Int, Int, Int)]) {
 pub fn has_arrow(tab: BrowserTab, x: F64, y: F64) -> Bool {
   color = tab.color_at(canvas(), in_pixels(tab, x), in_pixels(tab, y))
   color.a == 255 and color.r > color.g + 120
+}
+
+pub fn replace_flick(tab: BrowserTab, number: Int, place: Int, angle: Int, strength: Int) {
+  tab.click("Rework flick {number}")
+  set_sliders(tab, place, angle, strength)
+  tab.click("Replace")
+}
+
+// The degrees, the cells and the number of flicks that the gauges show.
+pub fn gauges(tab: BrowserTab) -> Text { text_of(tab, "#turned, #area, #flicks") }
+
+pub fn best(tab: BrowserTab) -> Text { text_of(tab, "#yardstick-best .cells") }
+
+// Opens the page just after `rough_turn` has been finished. That's quicker than dialing it.
+pub fn tab_after_rough_turn() -> BrowserTab {
+  tab = open_blank_tab()
+  tab.set_frame_rate(10)
+  tab.visit("/")
+  flicks = rough_turn.map(((place, angle, strength)) => Flick { place, angle, strength })
+  tab.store(:local, "unfinished", "\{\"first\":{json.encode(flicks)}}")
+  tab.reload()
+  wait(2s)
+  tab
 }

@@ -21,7 +21,7 @@ pub var playing: Replay? = none
 pub live is_on = @playing is not none
 
 // The attempt that's on the paper.
-pub live shown: Attempt = if @playing is some(replay) { replay.attempt } else { game.current }
+pub live shown: Attempt = if @playing is some(replay) { replay.attempt } else { game.at_hand }
 
 // The flick that's about to be made.
 pub live upcoming: Flick? = if @playing is some(replay) and replay.attempt.is_resting() {
@@ -33,6 +33,7 @@ pub live upcoming: Flick? = if @playing is some(replay) and replay.attempt.is_re
 pub action play(maker: Maker, flicks: List<Flick>) {
   restart if running
 
+  game.call_off()
   @playing = Replay { maker, flicks, attempt: Attempt(game.sheet.pins()) }
   Window.scroll_into_view("paper")
   for tap in flicks {

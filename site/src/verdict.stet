@@ -14,6 +14,7 @@ pub view Verdict() {
     if game.best is some(best) {
       <p id="against-best">{words.against_best(game.current, best)}</p>
     }
+    if game.dropped > 0 { <p id="dropped">{words.dropped(game.dropped)}</p> }
     <footer>
       <button class="primary" on.click={game.start_over()}>"Try again"</button>
       if Sheet.all.get(Int(game.sheet) + 1) is some(next) {

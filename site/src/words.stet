@@ -45,6 +45,16 @@ pub fn commentary(shown: Attempt) -> Text {
   }
 }
 
+// What to do with the chosen flick, which is at `at`.
+pub fn instruction(at: Int, is_inserting: Bool) -> Text {
+  if is_inserting { return "Aim a new flick to go before flick {at + 1}." }
+  "The paper is as it was before flick {at + 1}. Aim a flick to replace it."
+}
+
+pub fn dropped(count: Int) -> Text {
+  "The turn was complete sooner, so {count.with_noun("flick was", "flicks were")} dropped."
+}
+
 // What a flick that's being lined up would do.
 pub fn outlook(before: Attempt, after: Attempt) -> Text {
   if is_blocked(after) {
