@@ -5,6 +5,7 @@ import widgets/toasts
 import widgets/tooltips
 import ./desk
 import ./flick_list { FlickList }
+import ./foresight
 import ./game
 import ./gauges { Gauges }
 import ./hand
@@ -21,7 +22,11 @@ import ./yardsticks { Yardsticks }
 live advice = if replay.playing is some(watched) {
   words.commentary(watched.attempt)
 } else if hand.forecast is some(after) {
-  words.outlook(game.current, after)
+  if game.choice is none {
+    words.outlook(game.current, after)
+  } else {
+    words.outlook_of_change(after, foresight.whole_turn, game.current.blot.area)
+  }
 } else if game.choice is some(choice) {
   words.instruction(choice.at, hand.is_inserting)
 } else {
@@ -80,7 +85,11 @@ view Page() {
       <p id="advice" role="status">{@advice}</p>
     </div>
     <div class="panel">
-      <Gauges shown={replay.shown} forecast={hand.forecast}/>
+      <Gauges
+        shown={replay.shown}
+        forecast={if game.choice is none { hand.forecast } else { none }}
+        whole_turn={foresight.whole_turn}
+      />
       <Toolbar/>
       <Yardsticks area={replay.shown.blot.area}/>
       if replay.playing is some(watched) {

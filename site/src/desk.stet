@@ -1,5 +1,6 @@
 // The canvas, which is painted again whenever something on it changes.
 import browser
+import ./foresight
 import ./game
 import ./hand
 import ./replay
@@ -39,6 +40,7 @@ fn paint(pen: CanvasRenderingContext2D) {
   lying = replay.shown.needle()
   marks.ruling(pen)
   if yardsticks.traced is some(traced) { marks.tracing_tint(pen, traced.edge) }
+  if foresight.whole_turn is some(turn) { aim.whole_turn(pen, turn.edge) }
   if hand.forecast is some(after) { aim.forecast(pen, after, @edge) }
   marks.ink(pen, replay.shown, @edge)
   if yardsticks.traced is some(traced) { marks.tracing_border(pen, traced.edge) }
@@ -55,7 +57,8 @@ fn paint(pen: CanvasRenderingContext2D) {
 
 pub view Paper() {
   task repaint {
-    restart on @pixels, replay.shown, hand.can_aim, hand.touched, @arrow, yardsticks.traced
+    restart on @pixels, replay.shown, hand.can_aim, hand.touched, @arrow, yardsticks.traced,
+      hand.forecast, foresight.whole_turn
 
     await next_draw()
     canvas = document.element("canvas#paper")

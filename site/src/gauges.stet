@@ -1,9 +1,11 @@
 // How far the needle has turned, and how much it has stained.
 import ./rules/attempt { Attempt }
 import ./rules/needle { degree }
+import ./rules/prospect { Prospect }
 import ./words
 
-pub view Gauges(shown: Attempt, forecast: Attempt?) {
+// `forecast` is for the next flick, and `whole_turn` for a change to an earlier one.
+pub view Gauges(shown: Attempt, forecast: Attempt?, whole_turn: Prospect?) {
   <div class="gauges">
     <Dial rotation={shown.rotation()} is_complete={shown.is_complete()}/>
     <dl>
@@ -12,6 +14,8 @@ pub view Gauges(shown: Attempt, forecast: Attempt?) {
         <b id="turned">"{words.degrees(shown.rotation())}°"</b>
         if forecast is some(after) {
           <span id="next-turned">"→ {words.degrees(after.rotation())}°"</span>
+        } else if whole_turn is some(turn) {
+          <span id="next-turned">"→ {words.degrees(turn.rotation)}°"</span>
         }
       </dd>
       <dd id="turning">{words.turning(shown)}</dd>
@@ -22,6 +26,8 @@ pub view Gauges(shown: Attempt, forecast: Attempt?) {
         <b id="area">{shown.blot.area.with_commas()}</b>
         if forecast is some(after) {
           <span id="next-area">"+{(after.blot.area - shown.blot.area).with_commas()}"</span>
+        } else if whole_turn is some(turn) {
+          <span id="next-area">"→ {turn.area.with_commas()}"</span>
         }
       </dd>
       <dd id="flicks">"cells, in {shown.flicks.size.with_noun("flick", "flicks")}"</dd>

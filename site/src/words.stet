@@ -1,6 +1,7 @@
 // What the page says about an attempt.
 import ./rules/attempt { Attempt, half_turn, too_far }
 import ./rules/needle { degree }
+import ./rules/prospect { Prospect }
 import ./rules/score { Best }
 
 // This rounds down, so that 180° is never shown for a needle that's just short of it.
@@ -69,6 +70,22 @@ pub fn outlook(before: Attempt, after: Attempt) -> Text {
   if after.rotation().abs() >= too_far { return "This flick leaves the needle too far round." }
   if after.blot.area == before.blot.area { return "This flick is free." }
   "Red shows the fresh paper that this flick will stain."
+}
+
+// What a change would do. `after` is how things would stand after the flick that's being lined up,
+// and `area` is the turn's before the change.
+pub fn outlook_of_change(after: Attempt, whole_turn: Prospect?, area: Int) -> Text {
+  var text: Text = if is_blocked(after) { "This flick is blocked. " } else { "" }
+  turn = whole_turn else return text + "Working out the whole turn…"
+  text.add("The turn would be {if turn.is_complete { "complete" } else { "unfinished" }}, ")
+  text.add("with {cells(turn.area)} ({difference(turn.area, area)}) at {degrees(turn.rotation)}°.")
+  if turn.dropped > 0 { text.add(" It would drop {turn.dropped.with_noun("flick", "flicks")}.") }
+  text
+}
+
+fn difference(area: Int, other: Int) -> Text {
+  if area == other { return "as now" }
+  "{(area - other).abs().with_commas()} {if area < other { "fewer" } else { "more" }}"
 }
 
 fn is_blocked(after: Attempt) -> Bool { after.launches.last()?.is_blocked else false }

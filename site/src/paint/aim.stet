@@ -35,6 +35,16 @@ pub fn forecast(pen: CanvasRenderingContext2D, after: Attempt, old_edge: Str) {
   pen.fill(Path2D(outline.of(after.blot) + old_edge), :evenodd)
 }
 
+// The shape of the whole turn that a change would give. `edge` is its outline.
+pub fn whole_turn(pen: CanvasRenderingContext2D, edge: Str) {
+  shape = Path2D(edge)
+  pen.fill_style = "rgb(207 63 34 / 0.16)"
+  pen.fill(shape)
+  pen.stroke_style = red
+  pen.line_width = 0.8
+  pen.stroke(shape)
+}
+
 // A note on a clean sheet, which shows how to make the first flick.
 pub fn invitation(pen: CanvasRenderingContext2D, lying: Needle) {
   held = lying.along(flick.offset_of(92))
