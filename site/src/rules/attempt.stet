@@ -28,6 +28,8 @@ pub type Attempt {
   pub readonly blot: Blot,
   pub readonly clockwise: Int = 0,
   pub readonly counterclockwise: Int = 0,
+  // If it began as someone else's turn, this is what that turn stained.
+  pub readonly borrowed_area: Int? = none,
   seconds_gliding: F64 = 0.0,
 }
   claim 0 <= @reached < @route.size
@@ -59,6 +61,8 @@ pub type Attempt {
   claim every method except [flick] {
     identical(@pins, old @pins) and @flicks == old @flicks and identical(@route, old @route)
   }
+  // Playing on never makes a borrowed turn the player's own.
+  claim every method { @borrowed_area == old @borrowed_area }
 
 // Each flick's glide begins where the one before it ended.
 pub spec fn route_of(pins: [Vector], flicks: [Flick]) -> [Step] {
@@ -111,31 +115,45 @@ pub spec fn turning(route: [Step], way: Int) -> Int {
   turning(route[..route.size - 1], way) + max(0, way * (to.needle.heading - from.needle.heading))
 }
 
-pub fn Attempt.new(pins: [Vector]) -> Attempt {
+pub fn Attempt.new(pins: [Vector], borrowed_area: Int? = none) -> Attempt {
   claim result.is_resting() and result.rotation() == 0 and result.blot.area == 0
   claim identical(result.pins, pins) and result.flicks.is_empty()
+  claim result.borrowed_area == borrowed_area
 
-  Attempt { pins, route: [Step { needle: start, time: 0.0 }], blot: Blot() }
+  Attempt { pins, route: [Step { needle: start, time: 0.0 }], blot: Blot(), borrowed_area }
 }
 
 // Plays the flicks one after another, each until the needle rests.
-pub fn Attempt.replay(pins: [Vector], flicks: [Flick]) -> Attempt {
+pub fn Attempt.replay(pins: [Vector], flicks: [Flick], borrowed_area: Int? = none) -> Attempt {
   claim result.is_resting() and identical(result.pins, pins)
+  claim result.borrowed_area == borrowed_area
 
   // It leaves out only the flicks that come after the turn is complete.
   claim result.flicks.is_prefix_of(flicks)
   claim result.flicks == flicks or result.is_complete()
   claim (result.flicks == flicks) == is_playable(pins, flicks)
 
-  var attempt = Attempt(pins)
+  var attempt = Attempt(pins, borrowed_area: borrowed_area)
   for at, tap in flicks {
     invariant attempt.is_resting() and identical(attempt.pins, pins)
+    invariant attempt.borrowed_area == borrowed_area
     invariant attempt.flicks.size == at or attempt.is_complete()
 
     attempt = attempt.after(tap)
   }
 
   attempt
+}
+
+// Someone else's turn, for the player to work on.
+pub fn Attempt.borrow(pins: [Vector], flicks: [Flick]) -> Attempt {
+  claim result.is_resting() and identical(result.pins, pins)
+  claim if is_playable(pins, flicks) { result.flicks == flicks }
+  claim result.borrowed_area == result.blot.area
+
+  var turn = Attempt.replay(pins, flicks)
+  turn.borrowed_area = turn.blot.area
+  turn
 }
 
 // Returns none if the flicks stop short of a complete turn, or go on after it.
@@ -152,6 +170,7 @@ pub fn Attempt.replay_whole(pins: [Vector], flicks: [Flick]) -> Attempt? {
 // How things would stand once this flick had run its course.
 pub fn Attempt.after(take self, tap: Flick) -> Attempt {
   claim result.is_resting() and identical(result.pins, old @pins)
+  claim result.borrowed_area == old @borrowed_area
   claim result.flicks == if old @can_flick() { old @flicks + [tap] } else { old @flicks }
 
   _ = @flick(tap)
@@ -178,6 +197,11 @@ pub fn Attempt.is_complete(self) -> Bool {
 }
 
 pub fn Attempt.can_flick(self) -> Bool { @is_resting() and not @is_complete() }
+
+// A borrowed turn counts for the player only when it's smaller than the turn that was borrowed.
+pub fn Attempt.counts_for_player(self) -> Bool {
+  if @borrowed_area is some(area) { @blot.area < area } else { true }
+}
 
 // Returns false if the needle is still moving, or the turn is over.
 pub fn Attempt.flick(edit self, tap: Flick) -> Bool {

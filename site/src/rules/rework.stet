@@ -28,9 +28,9 @@ pub fn changed(flicks: [Flick], at: Int, change: Change) -> List<Flick> {
 pub fn before(turn: Attempt, at: Int) -> Attempt {
   require 0 <= at < turn.flicks.size
   claim result.flicks == turn.flicks[..at] and identical(result.pins, turn.pins)
-  claim result.can_flick()
+  claim result.can_flick() and result.borrowed_area == turn.borrowed_area
 
-  Attempt.replay(turn.pins, turn.flicks[..at])
+  Attempt.replay(turn.pins, turn.flicks[..at], borrowed_area: turn.borrowed_area)
 }
 
 // `dropped` counts the flicks that came after the turn was complete.
@@ -41,6 +41,7 @@ pub fn apply(turn: Attempt, at: Int, change: Change) -> Reworked {
 
   spec wanted = changed(turn.flicks, at, change)
   claim result.turn.is_resting() and identical(result.turn.pins, turn.pins)
+  claim result.turn.borrowed_area == turn.borrowed_area
   claim result.turn.flicks.is_prefix_of(wanted)
   claim result.dropped == wanted.size - result.turn.flicks.size
 
@@ -52,7 +53,7 @@ pub fn apply(turn: Attempt, at: Int, change: Change) -> Reworked {
   claim result.turn.rotation() == attempt.rotation_after(turn.pins, result.turn.flicks)
 
   flicks = changed(turn.flicks, at, change)
-  remade = Attempt.replay(turn.pins, flicks)
+  remade = Attempt.replay(turn.pins, flicks, borrowed_area: turn.borrowed_area)
   proof attempt.score_is_area_swept(remade)
   Reworked { turn: remade, dropped: flicks.size - remade.flicks.size }
 }

@@ -102,11 +102,13 @@ fn Best.checked_on(self, sheet: Sheet) -> Best? {
 
 pub fn Bests.on(self, sheet: Sheet) -> Best? { @by_sheet.get(sheet.name) }
 
-// Keeps the attempt if it's a complete turn, and smaller than any before it on this sheet.
+// Keeps the attempt if it's a complete turn, and smaller than any before it on this sheet. A
+// borrowed one has to be smaller than the turn that was borrowed too.
 pub fn Bests.offer(edit self, sheet: Sheet, turn: Attempt) {
   require turn.pins == sheet.pins()
 
-  spec is_smaller = if old @on(sheet) is some(best) { turn.blot.area < best.area }
+  spec is_smaller = (if old @on(sheet) is some(best) { turn.blot.area < best.area })
+    and (if turn.borrowed_area is some(borrowed) { turn.blot.area < borrowed })
   claim if turn.is_complete() and is_smaller {
     @on(sheet) is some(best) and best.area == turn.blot.area and best.flicks == turn.flicks
   } else {
@@ -121,6 +123,11 @@ pub fn Bests.offer(edit self, sheet: Sheet, turn: Attempt) {
     }
   }
 
+  // Nobody is credited with someone else's score, or with a worse one made from it.
+  claim if turn.borrowed_area is some(borrowed) and @on(sheet) is some(best) {
+    best.area < borrowed or old @on(sheet) == best
+  }
+
   // Nobody loses a best, on this sheet or another, except to a smaller one.
   claim every other: Sheet {
     if old @on(other) is some(before) { @on(other) is some(after) and after.area <= before.area }
@@ -130,7 +137,7 @@ pub fn Bests.offer(edit self, sheet: Sheet, turn: Attempt) {
 
   proof earns_a_best(sheet, turn)
   margin = @on(sheet).map(best => best.area - turn.blot.area)
-  if turn.is_complete() and (margin else 1) > 0 {
+  if turn.is_complete() and turn.counts_for_player() and (margin else 1) > 0 {
     @by_sheet[sheet.name] = Best { area: turn.blot.area, flicks: turn.flicks, margin }
   }
 }

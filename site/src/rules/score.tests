@@ -2,6 +2,7 @@ import math { pi }
 import ./computer
 import ./needle
 import ./notation
+import ./rework
 
 expect circle_area == (pi * needle.half_length * needle.half_length).round().to_int()
 expect triangle_area == (needle.length * needle.length / 3.0.sqrt()).round().to_int()
@@ -37,6 +38,33 @@ test "only a smaller, complete turn replaces a best" {
   for turn in [smallest(), better(), smallest(), unfinished()] { bests.offer(:first, turn) }
   expect bests.on(:first) == Best { area: 16_097, flicks: smallest().flicks, margin: 1_260 }
   expect bests.on(:gate) is none
+}
+
+test "a borrowed turn sets a best only when it's smaller than the turn that was borrowed" {
+  borrowed = Attempt.borrow(Sheet.first.pins(), computer.turn(:first))
+  larger = rework.apply(borrowed, 6, :replace(Flick { place: 20, angle: 73, strength: 45 })).turn
+  by_hand = rework.apply(borrowed, 6, :remove).turn.after(borrowed.flicks[6])
+  smaller = rework.apply(borrowed, 0, :replace(Flick { place: 81, angle: -39, strength: 46 })).turn
+  expect [larger, by_hand, smaller].map(turn => turn.blot.area) == [16_099, 16_097, 16_094]
+
+  // Beating the player's own best isn't enough.
+  var bests = Bests()
+  if each(false, true) { bests.offer(:first, good()) }
+  before = bests.on(:first)
+  for turn in [borrowed, larger, by_hand] {
+    bests.offer(:first, turn)
+    expect turn.is_complete() and bests.on(:first) == before
+  }
+
+  bests.offer(:first, smaller)
+  expect bests.on(:first)?.area == 16_094
+}
+
+test "a borrowed turn that's been improved still has to beat the player's best" {
+  var bests = Bests()
+  bests.offer(:first, smallest())
+  bests.offer(:first, Attempt.replay(Sheet.first.pins(), better().flicks, borrowed_area: 17_357))
+  expect bests.on(:first)?.area == 16_097
 }
 
 test "earned bests read back as they were saved" {
