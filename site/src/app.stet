@@ -15,7 +15,7 @@ import ./replay
 import ./rules/computer
 import ./sliders { Sliders }
 import ./sound
-import ./verdict { Stamp, Verdict }
+import ./verdict { Stamp, Terms, Verdict }
 import ./words
 import ./yardsticks { Yardsticks }
 
@@ -98,6 +98,7 @@ view Page() {
         <Verdict/>
       } else {
         <Sliders/>
+        <Terms/>
       }
       <FlickList/>
     </div>

@@ -1,4 +1,5 @@
 // The sheet that's on the desk, and the player's attempt at it.
+import json { Json }
 import storage
 import extra/undo { History }
 import ./frames
@@ -47,8 +48,16 @@ fn Work.put(edit self, take next: Attempt, dropped: Int = 0) {
 // announced, since the notice would come back at every flick.
 live unfinished = storage.slot("unfinished", Map<Text, List<Flick>>(), shows_notice: false)
 
+// `area` is that of the turn that was borrowed, and `flicks` are what the player has made of it.
+data Loan { area: Int, flicks: List<Flick> }
+Loan is Json
+
+// A borrowed turn is kept here, even when it's complete, and never among the unfinished. So neither
+// a failed save nor an older version of the page can take it for the player's own.
+live loans = storage.slot("borrowed", Map<Text, Loan>(), shows_notice: false)
+
 pub var sheet = Sheet.first
-var work = resumed(Sheet.first, @unfinished.value)
+var work = resumed(Sheet.first, @unfinished.value, @loans.value)
 pub live current = @work.attempt
 pub live choice = @work.choice
 pub live dropped = @work.dropped
@@ -73,13 +82,19 @@ pub live best = @bests.on(@sheet)
 
 pub live can_undo = @work.history.can_undo()
 pub live can_redo = @work.history.can_redo()
-pub live is_clean = @current.flicks.is_empty()
+pub live is_clean = @current.flicks.is_empty() and @current.borrowed_area is none
 
 // Makes a sheet's saved flicks again. The last is left to glide, so that a turn which it completes
 // is finished like any other.
-fn resumed(on: Sheet, turns: Map<Text, List<Flick>>) -> Work {
-  var so_far = Work { attempt: Attempt(on.pins()), history: History.new(max_steps: most_undos) }
-  for tap in turns.get(on.name) else [] {
+fn resumed(on: Sheet, turns: Map<Text, List<Flick>>, borrowed: Map<Text, Loan>) -> Work {
+  own: List<Flick> = turns.get(on.name) else []
+  loan = if own.is_empty() { borrowed.get(on.name) } else { none }
+  var so_far = Work {
+    attempt: Attempt(on.pins(), borrowed_area: loan?.area),
+    history: History.new(max_steps: most_undos),
+  }
+
+  for tap in loan?.flicks else own {
     so_far.attempt.settle()
     _ = so_far.flick(tap)
   }
@@ -90,14 +105,16 @@ fn resumed(on: Sheet, turns: Map<Text, List<Flick>>) -> Work {
 // Only a change is saved, so a tab that just looks at a sheet can't erase another tab's turn.
 fn save_progress() {
   name = @sheet.name
-  flicks = if @current.is_complete() { List<Flick>() } else { @current.flicks }
-  @unfinished.change(it => it[name] = copy flicks)
+  loan = @current.borrowed_area.map(area => Loan { area, flicks: @current.flicks })
+  own = if @current.is_complete() or loan is not none { List<Flick>() } else { @current.flicks }
+  @unfinished.change(it => it[name] = copy own)
+  @loans.change(it => if loan is some(kept) { it[name] = copy kept } else { _ = it.swap_remove(name) })
 }
 
 pub fn choose(chosen: Sheet) {
   call_off()
   @put_aside[@sheet] = @work
-  @work = @put_aside.swap_remove(chosen) else resumed(chosen, @unfinished.value)
+  @work = @put_aside.swap_remove(chosen) else resumed(chosen, @unfinished.value, @loans.value)
   @sheet = chosen
 }
 
@@ -117,12 +134,14 @@ pub fn change_chosen(change: Change) {
   chosen = @choice else return
   made = rework.apply(@current, chosen.at, change)
   @work.put(made.turn, dropped: made.dropped)
-  if @current.is_complete() {
-    finish(@sheet, @current)
-  } else {
-    save_progress()
-    sound.tap()
-  }
+  if @current.is_complete() { finish(@sheet, @current) } else { sound.tap() }
+  save_progress()
+}
+
+pub fn work_on(flicks: [Flick], is_borrowed: Bool) {
+  pins = @sheet.pins()
+  @work.put(if is_borrowed { Attempt.borrow(pins, flicks) } else { Attempt.replay(pins, flicks) })
+  save_progress()
 }
 
 pub fn take_back() {
@@ -147,12 +166,16 @@ task glide {
     (now, seconds) = await frames.next(last_frame)
     last_frame = now
     sound.knock(@work.attempt.advance(seconds))
-    if @current.is_complete() { finish(@sheet, @current) }
+    if @current.is_complete() {
+      finish(@sheet, @current)
+
+      // A borrowed turn stays as it was saved, and may only have been reopened here.
+      if @current.borrowed_area is none { save_progress() }
+    }
   }
 }
 
 fn finish(played: Sheet, turn: Attempt) {
   @saved.change(it => it.offer(played, turn))
-  save_progress()
   sound.chime()
 }

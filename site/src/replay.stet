@@ -58,6 +58,12 @@ pub fn stop() {
   @playing = none
 }
 
+pub fn work_on(maker: Maker, flicks: List<Flick>) {
+  stop()
+  game.work_on(flicks, is_borrowed: maker != :player)
+  Window.scroll_into_view("paper")
+}
+
 // This takes the place of the sliders during a replay.
 pub view Banner(watched: Replay) {
   <section class="notice" aria-label="Replay">
@@ -68,6 +74,7 @@ pub view Banner(watched: Replay) {
     <footer>
       <button class="primary" on.click={stop()}>"My turn"</button>
       <button on.click={play(watched.maker, watched.flicks)}>"Watch again"</button>
+      <button on.click={work_on(watched.maker, watched.flicks)}>"Work on this"</button>
     </footer>
   </section>
 }

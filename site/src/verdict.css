@@ -29,3 +29,5 @@
 @keyframes press {
   from { scale: 2.2; opacity: 0 }
 }
+
+#borrowed { margin: 0; font-size: 0.82rem; color: var(--brass) }

@@ -11,7 +11,8 @@ pub view Verdict() {
   <section class="notice" aria-label="Result">
     <h2><Stars earned={score.stars(@area)}/>{words.headline(score.stars(@area))}</h2>
     <p id="against-shapes">{words.against_shapes(@area)}</p>
-    if game.best is some(best) {
+    <Terms/>
+    if game.best is some(best) and (game.current.counts_for_player() or @area >= best.area) {
       <p id="against-best">{words.against_best(game.current, best)}</p>
     }
     if game.dropped > 0 { <p id="dropped">{words.dropped(game.dropped)}</p> }
@@ -23,6 +24,13 @@ pub view Verdict() {
       <button on.click={sharing.copy_link()}>"Copy link"</button>
     </footer>
   </section>
+}
+
+// What a borrowed turn has to beat.
+pub view Terms() {
+  if game.current.borrowed_area is some(area) {
+    <p id="borrowed">{words.against_borrowed(game.current, area)}</p>
+  }
 }
 
 // This is pressed on the corner of the paper.

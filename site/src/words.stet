@@ -125,4 +125,12 @@ pub fn against_best(turn: Attempt, best: Best) -> Text {
   "It's your best on this sheet, by {cells(margin)}."
 }
 
+pub fn against_borrowed(turn: Attempt, area: Int) -> Text {
+  if turn.is_complete() and turn.counts_for_player() {
+    return "This turn was borrowed at {cells(area)}, and beats that by {(area - turn.blot.area).with_commas()}."
+  }
+
+  "This turn is borrowed. It sets no best and adds no stars unless it ends under {cells(area)}."
+}
+
 fn cells(count: Int) -> Text { count.with_noun("cell", "cells") }

@@ -8,12 +8,12 @@ ul {
   list-style: none;
 }
 
-li { position: relative; display: grid; grid-template-columns: 100%; margin: 0 }
+li { position: relative; display: grid; grid-template: 1fr / 100%; margin: 0 }
 
 .tile {
   display: grid;
   grid-template-columns: 100%;
-  place-content: center;
+  place-content: start center;
   gap: 0.1rem;
   height: auto;
   padding: 0.3rem 0.3rem 0.4rem;
@@ -28,7 +28,8 @@ li { position: relative; display: grid; grid-template-columns: 100%; margin: 0 }
 
 button.tile:hover { background: var(--raised) }
 button.tile[aria-pressed="true"] { border-color: var(--paper); background: var(--raised) }
-.vacant { border-style: dashed }
+.vacant { align-content: center; border-style: dashed }
+.work { height: 1.75rem; min-height: 0; margin-top: 0.2rem; padding: 0; font-size: 0.7rem }
 
 svg {
   box-sizing: border-box;

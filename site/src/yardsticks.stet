@@ -65,6 +65,13 @@ pub view Yardsticks(area: Int) {
             >
               <Icon name={icons.play}/>
             </button>
+            <button
+              class="work"
+              aria-label="Work on this: {yardstick.title}"
+              on.click={replay.work_on(maker, flicks)}
+            >
+              "Work on this"
+            </button>
           }
         } else {
           <div class="tile vacant">
