@@ -86,6 +86,9 @@ dialog :is(p, li) { color: inherit }
   main > header h1 { font-size: 1.5rem }
   main > header p { font-size: 0.82rem }
 
+  /* A third line of forecast mustn't move the sliders under a finger. */
+  #advice.reworking { font-size: 0.85rem; line-height: 1.15 }
+
   /* A result has to be seen without scrolling past the rest of the panel. */
   .notice { order: -1 }
 }

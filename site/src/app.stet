@@ -33,10 +33,14 @@ live advice = if replay.playing is some(watched) {
   words.advice(game.current)
 }
 
-type Command = flick | stop | undo | redo | clean_sheet | help
+type Command = flick | previous | next | insert | remove | stop | undo | redo | clean_sheet | help
 
 const commands: List<shortcuts.Command<Command>> = [
-  shortcuts.Command { id: :flick, label: "Flick as the sliders say", keys: "f" },
+  shortcuts.Command { id: :flick, label: "Flick, replace or insert as the sliders say", keys: "f" },
+  shortcuts.Command { id: :previous, label: "Choose the previous flick, or the last", keys: "p" },
+  shortcuts.Command { id: :next, label: "Choose the next flick, or the first", keys: "n" },
+  shortcuts.Command { id: :insert, label: "Switch between replacing and inserting", keys: "i" },
+  shortcuts.Command { id: :remove, label: "Remove the chosen flick", keys: "x" },
   shortcuts.Command { id: :stop, label: "Stop aiming, reworking or watching", keys: "escape" },
   shortcuts.Command { id: :undo, label: "Undo", keys: "u" },
   shortcuts.Command { id: :redo, label: "Redo", keys: "r" },
@@ -55,6 +59,10 @@ fn run(command: Command) {
 
   match command {
     :flick => hand.flick_as_set()
+    :previous => flick_list.step_to((game.choice?.at else game.current.flicks.size) - 1)
+    :next => flick_list.step_to((game.choice?.at else -1) + 1)
+    :insert => hand.set_inserting(not hand.is_inserting)
+    :remove => game.change_chosen(:remove)
     :stop => hand.call_off()
     :undo => game.take_back()
     :redo => game.bring_back()
@@ -82,7 +90,7 @@ view Page() {
         <desk.Paper/>
         if replay.shown.is_complete() { <Stamp area={replay.shown.blot.area}/> }
       </tabs.Panel>
-      <p id="advice" role="status">{@advice}</p>
+      <p id="advice" role="status" class.reworking={game.choice is not none}>{@advice}</p>
     </div>
     <div class="panel">
       <Gauges

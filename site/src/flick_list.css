@@ -14,7 +14,7 @@
 .flick-list :global(th:nth-child(5)) { width: 24% }
 .flick-list :global(tr:has([aria-current="true"]) td) { background: var(--ink) }
 .flick-list :global(tr:has(:enabled:not([aria-current="true"])):hover td) { background: var(--raised) }
-button { display: inline-flex; gap: 0.35rem; align-items: center; font-weight: 600 }
+button { display: inline-flex; gap: 0.35rem; align-items: center; vertical-align: middle; font-weight: 600 }
 button :global(svg) { width: 0.7rem; height: 0.7rem; color: var(--quiet) }
 .blocked { color: var(--red) }
 

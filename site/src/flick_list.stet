@@ -42,6 +42,13 @@ live columns = [
   ("cells", "Cells"), ("turned", "Turned"),
 ].map(((field, label)) => data_table.column(field, label, sortable: false))
 
+// The keys can ask for a flick that's out of sight, or isn't there.
+pub fn step_to(at: Int) {
+  if not hand.can_choose or not (0 <= at < @rows.size) { return }
+  choose(at)
+  show_row(at)
+}
+
 fn choose(at: Int) {
   hand.choose_flick(at)
   Window.focus("slider-Place")

@@ -99,7 +99,7 @@ pub fn flick_as_set() {
 }
 
 pub fn choose_flick(at: Int) {
-  if not @can_choose or not (0 <= at < game.current.flicks.size) { return }
+  if not @can_choose { return }
   game.choose_flick(at)
   stop_aiming()
   (@trial, @is_inserting) = (none, false)

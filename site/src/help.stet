@@ -19,6 +19,21 @@ pub view Help(children: view(), on.close) {
       "A finished turn earns a star, with a second for beating the circle and a third for beating "
       "the triangle. Choose a shape's card to trace it on the paper."
     </p>
+    <h3>"Reworking a turn"</h3>
+    <p>
+      "Choose a flick in the list, even in a finished turn, and the paper goes back to just before "
+      "it. Aim as usual to replace it or to insert a flick before it, or else remove it. The later "
+      "flicks are then made again, and any that come after the turn is complete are dropped."
+    </p>
+    <ul>
+      <li>"While you aim, a red outline shows the whole turn that you'd get."</li>
+      <li>"Escape or Cancel leaves the turn as it was. Each change can be undone and redone."</li>
+      <li>"A flick is blocked if a pin or the edge keeps both ends from moving a whole cell."</li>
+      <li>
+        "Work on this puts your best, the computer's turn or a friend's on the sheet. Someone "
+        "else's turn is borrowed, and sets no best and adds no stars until you make it smaller."
+      </li>
+    </ul>
     <h3>"The puzzle"</h3>
     <p>
       "In 1917 Sōichi Kakeya asked how little room a needle needs to turn around. Spinning on the "

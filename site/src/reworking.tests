@@ -128,3 +128,98 @@ test "a double click on Replace makes one change, and no flick after it" {
   tab.double_click("Replace")
   expect listed(tab, "Strength") == ["40%"]
 }
+
+test "a turn can be reworked by keys alone" {
+  tab = tab_after_rough_turn()
+  for key in ["x", "i", "p", "n", "p", "p"] { tab.press(key) }
+  expect text_of(tab, "[aria-current=true]") == "4" and tab.is_focused("Place")
+  for key in ["tab", "tab", "left", "left"] { tab.press(key) }
+  expect text_of(tab, ".amount") == "90%|10°|38%"
+
+  // The slider that has the focus follows the choice too.
+  for key in ["n", "p"] { tab.press(key) }
+  expect tab.value("Strength") == "40"
+  for key in ["tab", "tab", "left", "left", "f"] { tab.press(key) }
+  expect text_of(tab, ".stamp b") == "18,103"
+
+  for key in ["n", "p", "i", "f"] { tab.press(key) }
+  expect listed(tab, "Place")[..3] == ["20%", "20%", "10%"]
+  for key in ["n", "x"] { tab.press(key) }
+  expect text_of(tab, ".stamp b") == "18,103"
+}
+
+test "Undo, Redo, a clean sheet and Work on this each end a choice" {
+  tab = tab_after_rough_turn()
+  for button in ["Undo", "Redo", "Work on this: Computer", "Clean sheet"] {
+    tab.click("Rework flick 4")
+    tab.type("Strength", "38")
+    tab.click(button)
+    wait(2s)
+    expect not tab.is_visible("Cancel") and text_of(tab, "#next-area") == ""
+  }
+
+  expect best(tab) == "18,876"
+}
+
+test "a change or Work on this empties Redo, and a choice that's called off doesn't" {
+  tab = tab_after_rough_turn()
+  for key in ["u", "p", "escape"] { tab.press(key) }
+  expect tab.is_enabled("Redo")
+  if each(true, false) {
+    replace_flick(tab, 1, 50, 0, 50)
+  } else {
+    tab.click("Work on this: Computer")
+  }
+
+  expect tab.is_disabled("Redo")
+}
+
+test "on a phone, a tap on a row brings back the paper, and the sliders stay still beneath it" {
+  tab = tab_after_rough_turn()
+  tab.resize(340, 700)
+  tab.scroll_by(css("html"), 0.0, 2000.0)
+  tab.point_at(css("#flick-list tr[aria-rowindex='6']"), 290.0, 10.0)
+  tab.pointer_down()
+  tab.pointer_up()
+  form = tab.bounding_box(css("form"))
+  expect tab.bounding_box(canvas()).y >= -1.0 and form.y + form.height <= 700.0
+  set_sliders(tab, 15, -110, 58)
+  wait(1s)
+  expect text_of(tab, "#advice").ends_with("It would drop 1 flick.")
+  expect tab.bounding_box(css("form")) == form and not tab.overflows_horizontally(css("html"))
+}
+
+test "a turn of 200 flicks can be reworked at either end" {
+  set_time_limit(120s)
+  tab = open_tab("/")
+  there = `{"place":50,"angle":0,"strength":20}`
+  back = `{"place":50,"angle":180,"strength":20}`
+  flicks = List.filled(100, "{there},{back}").join(",")
+  tab.store(:local, "unfinished", "\{\"first\":[{flicks}]}")
+  tab.reload()
+  wait(1s)
+  for (key, number) in [("n", "1"), ("p", "200")] {
+    tab.press("escape")
+    tab.press(key)
+    wait(100ms)
+    expect text_of(tab, "[aria-current=true]") == number
+    expect tab.bounding_box(css("[aria-current=true]"))
+      .overlaps(tab.bounding_box(css("#flick-list")))
+  }
+
+  tab.type("Strength", "50")
+  wait(1s)
+  foreseen = text_of(tab, "#next-area")
+  tab.press("f")
+
+  // The point has been as far as column 368, and the last slide takes the eye to column 55.
+  expect foreseen == "→ 314" and gauges(tab) == "0°|314|cells, in 200 flicks"
+}
+
+test "the help explains reworking, and lists its keys" {
+  tab = open_tab("/")
+  tab.press("?")
+  for words in ["Reworking a turn", "is borrowed", "Remove the chosen flick", "Redo"] {
+    expect tab.has_text(css("dialog"), words)
+  }
+}
