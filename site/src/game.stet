@@ -88,7 +88,7 @@ pub live is_clean = @current.flicks.is_empty() and @current.borrowed_area is non
 // is finished like any other.
 fn resumed(on: Sheet, turns: Map<Text, List<Flick>>, borrowed: Map<Text, Loan>) -> Work {
   own: List<Flick> = turns.get(on.name) else []
-  loan = if own.is_empty() { borrowed.get(on.name) } else { none }
+  loan: read Loan? = if own.is_empty() { borrowed.get(on.name) } else { none }
   var so_far = Work {
     attempt: Attempt(on.pins(), borrowed_area: loan?.area),
     history: History.new(max_steps: most_undos),

@@ -320,3 +320,18 @@ pub proof fn score_is_area_swept(played: Attempt) {
   if not played.is_resting() { return }
   prove identical(played.route[..=played.reached], played.route)
 }
+
+pub proof fn no_flicks_stain_nothing(pins: [Vector]) {
+  claim area_after(pins, []) == 0
+}
+
+// Two replays of the same flicks stop at the same one.
+pub proof fn replays_stop_alike(one: Attempt, other: Attempt, flicks: [Flick]) {
+  require identical(one.pins, other.pins)
+  require one.flicks.is_prefix_of(flicks) and (one.flicks == flicks or one.is_complete())
+  require other.flicks.is_prefix_of(flicks) and (other.flicks == flicks or other.is_complete())
+  claim one.flicks == other.flicks
+
+  prove if one.flicks.size < other.flicks.size { other.flicks[..one.flicks.size] == one.flicks }
+  prove if other.flicks.size < one.flicks.size { one.flicks[..other.flicks.size] == other.flicks }
+}
