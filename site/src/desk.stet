@@ -16,6 +16,7 @@ import ./yardsticks
 var pixels = cells_across
 
 live edge = outline.of(replay.shown.blot)
+
 live arrow: Flick? = if replay.is_on {
   replay.upcoming
 } else if game.choice is not none and not hand.is_pulling {
@@ -57,8 +58,14 @@ fn paint(pen: CanvasRenderingContext2D) {
 
 pub view Paper() {
   task repaint {
-    restart on @pixels, replay.shown, hand.can_aim, hand.touched, @arrow, yardsticks.traced,
-      hand.forecast, foresight.whole_turn
+    restart on @pixels,
+      replay.shown,
+      hand.can_aim,
+      hand.touched,
+      @arrow,
+      yardsticks.traced,
+      hand.forecast,
+      foresight.whole_turn
 
     await next_draw()
     canvas = document.element("canvas#paper")

@@ -1,8 +1,8 @@
 // The turn's flicks in order, with what each one did.
 import browser
 import fields
-import extra/data_table
 import icons { Icon }
+import extra/data_table
 import ./game
 import ./hand
 import ./replay

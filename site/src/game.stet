@@ -108,7 +108,11 @@ fn save_progress() {
   loan = @current.borrowed_area.map(area => Loan { area, flicks: @current.flicks })
   own = if @current.is_complete() or loan is not none { List<Flick>() } else { @current.flicks }
   @unfinished.change(it => it[name] = copy own)
-  @loans.change(it => if loan is some(kept) { it[name] = copy kept } else { _ = it.swap_remove(name) })
+  @loans.change(it => if loan is some(kept) {
+    it[name] = copy kept
+  } else {
+    _ = it.swap_remove(name)
+  })
 }
 
 pub fn choose(chosen: Sheet) {

@@ -34,7 +34,9 @@ pub view Sliders() {
 
     // These are two buttons, so that a double click on Replace can't make a flick as well.
     if game.choice is some(choice) {
-      <button class="primary">if hand.is_inserting { "Insert" } else { "Replace" }</button>
+      <button class="primary">
+        if hand.is_inserting { "Insert" } else { "Replace" }
+      </button>
       <Reworking number={choice.at + 1}/>
     } else {
       // A button that was really disabled would lose the keyboard's focus at every flick.

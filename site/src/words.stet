@@ -79,7 +79,10 @@ pub fn outlook_of_change(after: Attempt, whole_turn: Prospect?, area: Int) -> Te
   turn = whole_turn else return text + "Working out the whole turn…"
   text.add("The turn would be {if turn.is_complete { "complete" } else { "unfinished" }}, ")
   text.add("with {cells(turn.area)} ({difference(turn.area, area)}) at {degrees(turn.rotation)}°.")
-  if turn.dropped > 0 { text.add(" It would drop {turn.dropped.with_noun("flick", "flicks")}.") }
+  if turn.dropped > 0 {
+    text.add(" It would drop {turn.dropped.with_noun("flick", "flicks")}.")
+  }
+
   text
 }
 

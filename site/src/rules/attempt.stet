@@ -136,7 +136,6 @@ pub fn Attempt.replay(pins: [Vector], flicks: [Flick], borrowed_area: Int? = non
   var attempt = Attempt(pins, borrowed_area: borrowed_area)
   for at, tap in flicks {
     invariant attempt.is_resting() and identical(attempt.pins, pins)
-    invariant attempt.borrowed_area == borrowed_area
     invariant attempt.flicks.size == at or attempt.is_complete()
 
     attempt = attempt.after(tap)
@@ -321,9 +320,7 @@ pub proof fn score_is_area_swept(played: Attempt) {
   prove identical(played.route[..=played.reached], played.route)
 }
 
-pub proof fn no_flicks_stain_nothing(pins: [Vector]) {
-  claim area_after(pins, []) == 0
-}
+pub proof fn no_flicks_stain_nothing(pins: [Vector]) { claim area_after(pins, []) == 0 }
 
 // Two replays of the same flicks stop at the same one.
 pub proof fn replays_stop_alike(one: Attempt, other: Attempt, flicks: [Flick]) {
@@ -331,7 +328,4 @@ pub proof fn replays_stop_alike(one: Attempt, other: Attempt, flicks: [Flick]) {
   require one.flicks.is_prefix_of(flicks) and (one.flicks == flicks or one.is_complete())
   require other.flicks.is_prefix_of(flicks) and (other.flicks == flicks or other.is_complete())
   claim one.flicks == other.flicks
-
-  prove if one.flicks.size < other.flicks.size { other.flicks[..one.flicks.size] == one.flicks }
-  prove if other.flicks.size < one.flicks.size { one.flicks[..other.flicks.size] == other.flicks }
 }

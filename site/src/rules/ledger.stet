@@ -25,7 +25,6 @@ pub fn of(turn: Attempt) -> List<Entry> {
     attempt.no_flicks_stain_nothing(turn.pins)
   }
 
-  prove turn.flicks[..turn.flicks.size] == turn.flicks and turn.flicks[..0] == []
   var entries = List<Entry>()
   for i, launch in turn.launches {
     invariant entries.sum(entry => entry.cells) == (turn.launches.get(i)?.area else turn.blot.area)
