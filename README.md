@@ -11,6 +11,10 @@ There are five sheets of pins. A finished blot is measured against a circle, a t
 best and the computer's, and any of those can be traced on the paper. **Show me** plays the
 computer's turn, and **Copy link** makes a link that replays yours for a friend.
 
+The turn's flicks are listed under the sliders. Choose one to replace it, insert a flick before it or
+remove it, and the later ones are made again. **Work on this** does the same for your best, the
+computer's turn or a friend's.
+
     stet run --watch    # serves it at http://127.0.0.1:8080
     stet test --scripts # needs Node 22.15 or later, and Chromium
     stet prove
@@ -63,6 +67,8 @@ The brief left these open:
 - While the needle rests, any flick can be chosen, and then replaced, removed, or given a new flick
   before it. The later flicks are made again, and any that come after the turn is complete are
   dropped. A forecast never sets a best.
+- The forecast of the whole turn follows the aim a little behind. If it takes more than 0.3 seconds,
+  the page says that it's working it out.
 - Escape, Cancel, a change of sheet or a replay calls a choice off, and puts the sliders back. Undo,
   Redo, Clean sheet and Work on this call it off too, and then do what they always do.
 - Work on this puts the player's best, the computer's turn or a friend's in place of the current
@@ -71,6 +77,8 @@ The brief left these open:
   complete, which the player's own is not.
 - Each change and each Work on this is one step of Undo. Undo and Redo bring a turn back as it was,
   borrowed or not, and never take a best away. Any new step empties Redo, and so does a reload.
+- Choosing a flick plays the turn again up to it, and making a change plays all of it. On a desktop
+  that takes about 30 ms for ten flicks, and 0.7 seconds for 200 at full strength.
 
 ## What's proved
 
@@ -101,12 +109,25 @@ Flicks, forecasts and replays:
 - The same flicks among the same pins always come to rest with the same route, blot and totals. So
   the frame rate makes no difference, and a forecast and a replay give what live play gives.
 
+Reworking:
+
+- A changed turn has the old flicks with just that change. It loses flicks from its end only if it's
+  complete without them, and the number that were dropped is right.
+- Its ink, score and rotation are those of its flicks played on a clean sheet.
+- The list has each flick in order, and its cells add up to the score, even during a glide. A flick
+  that has come to rest has the cells and the rotation that playing that far would give.
+- The forecast of a change has the outline, area, rotation, completeness and dropped flicks that
+  making the change gives.
+- Borrowing a turn records its area, and no flick, frame or change alters that record. Carrying it
+  through Undo, Redo and a reload is only tested.
+
 Links and bests:
 
 - The text of a link is accepted only as a whole turn of up to 200 flicks on its sheet. What's
   written for such a turn always reads back as that turn.
-- Offering an attempt replaces a sheet's best exactly when it's a complete turn, and is the first
-  there or smaller than the best. The other sheets' bests stay as they were.
+- Offering an attempt replaces a sheet's best exactly when it's a complete turn, is the first
+  there or smaller than the best, and, if it's borrowed, is smaller than the area that it records.
+  The other sheets' bests stay as they were.
 - A best's flicks are a whole turn on its sheet, and its area is what they stain. That holds after
   reading any saved text, and each offer keeps it so.
 - Reading saved text that can be decoded loses no earned best.
@@ -129,27 +150,33 @@ Only a bug could fail these, so each is a panic.
   that a glide ends within three seconds, and that a step moves an end less than 2½ cells.
 - That simple slides and swings have the areas that geometry gives, and that the point is left of
   the eye at every heading that completes a turn.
+- Which flicks are called blocked.
 - How many stars an area earns, and that every sheet can earn three.
 - That the outline encloses as many cells as were counted.
 - That the text which is saved for the bests can be decoded again.
-- The page: gestures, the figures and drawings that it shows, Undo, saving bests and unfinished
-  turns, replays and links. That includes its giving the rules the right sheet and flicks. A script
-  in site/test/ drags with the right and middle buttons, which are ignored, and loses a release.
+- The page: gestures, the figures and drawings that it shows, Undo and Redo, saving bests and
+  unfinished or borrowed turns, replays and links. That includes its giving the rules the right sheet
+  and flicks, and marking the right turns as borrowed. A saved area to beat is taken on trust.
+- One script in site/test/ drags with the right and middle buttons, which are ignored, and loses a
+  release. The other reworks a turn of 200 flicks.
 
-The sounds aren't tested, beyond the Mute button being remembered.
+The sounds aren't tested, beyond the Mute button being remembered. Nor is the forecast's fallback for
+a worker that can't be loaded. Speed was measured by hand.
 
 ## The code
 
 - site/src/rules/ has the rules, with no vars or views. Start with attempt.stet. sweep.stet says
   which cells a step stains, and stretch.stet and near_miss.stet find them. glide.stet is the
-  physics. The longer proofs are in its proofs/.
+  physics. rework.stet changes a turn, and ledger.stet lists it. The longer proofs are in its proofs/.
 - site/src/paint/ draws on the canvas.
 - The rest of site/src/ is the page. game.stet, hand.stet and replay.stet hold most of its state.
+  foresight.stet forecasts a change in a worker, so that aiming doesn't wait for it.
 
 Bests, links and unfinished turns hold flicks, so a change to the physics or to a sheet's pins
 changes what they draw, and loses any best or link that no longer makes a whole turn. computer.tests
 fails if that happens to the computer's turns, which came from a random search that isn't kept here.
 
-The page uses Stet's look, icons, tabs, dialog, toasts, tooltips, shortcuts and extra/undo. It leaves
-out extra/gestures, which reports pans and pinches where a pull needs the place that was pressed,
-and extra/data_table, since the shapes to beat are four picture buttons and not rows.
+The page uses Stet's look, icons, tabs, dialog, toasts, tooltips, shortcuts, extra/undo and, for the
+list of flicks, extra/data_table. The shapes to beat are four picture buttons, and not a table. It
+leaves out extra/gestures, which reports pans and pinches where a pull needs the place that was
+pressed.
