@@ -5,7 +5,7 @@ and stain as little paper as you can.
 
 Press on the needle, pull back and let go. A tap across an end spins it, and a tap along it slides
 it. While you pull, red shows the fresh paper that the flick would stain. Three sliders do the same
-from the keyboard, and `?` lists the keys.
+from the keyboard, and `?` lists the keys. While the needle glides, press the paper or S to catch it.
 
 There are five sheets of pins. A finished blot is measured against a circle, a triangle, your own
 best and the computer's, and any of those can be traced on the paper. **Show me** plays the
@@ -42,8 +42,8 @@ The brief left these open:
 - Finishing earns a star, with a second for beating the circle and a third for the triangle.
 - Undo is free, and goes back up to 100 steps. Watching a replay never sets a best.
 - Bests are kept in the browser, and so is each sheet's unfinished turn, whose last flick glides
-  again when it's reopened. Undo then goes back through its flicks, but not to an earlier turn. If
-  two tabs play the same sheet, the turn that was changed last is kept.
+  again when it's reopened, unless it was caught. Undo then goes back through its flicks, but not to
+  an earlier turn. If two tabs play the same sheet, the turn that was changed last is kept.
 - Saved bests are played again when they're read. A wrong area is corrected, and flicks that aren't
   a whole turn on their sheet count as no best. So a change to the physics or the pins drops any
   best that no longer finishes, and the next save erases it.
@@ -79,6 +79,29 @@ The brief left these open:
   borrowed or not, and never take a best away. Any new step empties Redo, and so does a reload.
 - Choosing a flick plays the turn again up to it, and making a change plays all of it. On a desktop
   that takes about 30 ms for ten flicks, and 0.7 seconds for 200 at full strength.
+
+### Catching the needle
+
+6. **A caught needle doesn't move or stain again until it's flicked.**
+7. **A turn in which nothing is caught comes out exactly as it did before there was catching.**
+
+- While the player's needle glides, S catches it, and so does a press anywhere on the paper, by touch
+  or with the main button. That press never begins a pull. The needle is then at rest where it was
+  shown, and if it faces backward, the turn is complete.
+- A flick and its catch are one step of Undo. The list marks the flick as caught. Whether it's
+  blocked goes by its whole glide.
+- A replay can't be caught, and nor can the player's needle while a replay hides it.
+
+The ticket left these open:
+
+- A catch is part of its flick, as the number of steps that the glide had taken. So bests, links,
+  replays and saved turns all keep it. In a link it's a fourth part, as in `15.-110.60.c190`.
+- When an earlier flick is changed, a caught one is caught again after as many steps. If its glide
+  now ends by then, it isn't marked caught, but it keeps its catch for a later change.
+- A flick that's aimed is a new one, and is forecast and made with its whole glide, even when it
+  replaces a caught flick. A change shows no glide, so it can't be caught. Pressing Replace without
+  aiming leaves the flick as it was, with its catch.
+- A flick that glides again, after a reload, Undo or Redo, can be caught like any other.
 
 ## What's proved
 
