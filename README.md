@@ -95,7 +95,7 @@ The brief left these open:
 The ticket left these open:
 
 - A catch is part of its flick, as the number of steps that the glide had taken. So bests, links,
-  replays and saved turns all keep it. In a link it's a fourth part, as in `15.-110.60.c190`.
+  replays and saved turns all keep it. In a link it's a fourth part, as in `15.-110.60.c130`.
 - When an earlier flick is changed, a caught one is caught again after as many steps. If its glide
   now ends by then, it isn't marked caught, but it keeps its catch for a later change.
 - A flick that's aimed is a new one, and is forecast and made with its whole glide, even when it

@@ -14,8 +14,9 @@ pub const too_far = 190 * degree
 
 const start = Needle.at(paper.middle, 0) else panic("the paper is too small for the needle")
 
-// The score and the rotation as a flick was made, and whether that flick was blocked.
-pub data Launch { area: Int, rotation: Int, is_blocked: Bool }
+// The score, the rotation and the place in the route as a flick was made, whether that flick was
+// blocked, and whether a catch cuts its glide short.
+pub data Launch { area: Int, rotation: Int, reached: Int, is_blocked: Bool, is_caught: Bool }
 
 // The route is every position that the needle has taken, and after `reached`, those that it has
 // yet to take. Frames only decide when it gets to each, so they can't change what's stained.
@@ -58,7 +59,7 @@ pub type Attempt {
       and launch.rotation == rotation_after(@pins, @flicks[..i])
   }
   // Time passing changes nothing but how far along its route the needle is.
-  claim every method except [flick] {
+  claim every method except [flick, catch_needle] {
     identical(@pins, old @pins) and @flicks == old @flicks and identical(@route, old @route)
   }
   // Playing on never makes a borrowed turn the player's own.
@@ -70,7 +71,12 @@ pub spec fn route_of(pins: [Vector], flicks: [Flick]) -> [Step] {
 
   tap = flicks.last() else return [Step { needle: start, time: 0.0 }]
   before = route_of(pins, flicks[..flicks.size - 1])
-  before + glide.path(before[before.size - 1].needle, tap, pins)
+  before + until_caught(glide.path(before[before.size - 1].needle, tap, pins), tap)
+}
+
+// A glide that ends before its catch is left whole.
+pub spec fn until_caught(whole: [Step], tap: Flick) -> [Step] {
+  if tap.caught_after is some(count) and count < whole.size { whole[..count] } else { whole }
 }
 
 pub spec fn ends_backward(route: [Step]) -> Bool {
@@ -210,7 +216,7 @@ pub fn Attempt.flick(edit self, tap: Flick) -> Bool {
 
   // The route so far is kept, and the glide is added to its end.
   claim if result {
-    identical(@route, old @route + glide.path(old @needle(), tap, @pins))
+    identical(@route, old @route + until_caught(glide.path(old @needle(), tap, @pins), tap))
   }
 
   claim @reached == old @reached and identical(@pins, old @pins)
@@ -218,12 +224,30 @@ pub fn Attempt.flick(edit self, tap: Flick) -> Bool {
 
   if not @can_flick() { return false }
   proof score_is_area_swept(self)
-  steps = glide.path(@needle(), tap, @pins)
-  is_blocked = glide.is_blocked(@needle(), tap, steps)
-  @launches.push(Launch { area: @blot.area, rotation: @rotation(), is_blocked })
-  @route.append(steps)
+  whole = glide.path(@needle(), tap, @pins)
+  count = min(tap.caught_after else whole.size, whole.size)
+  @launches.push(Launch {
+    area: @blot.area,
+    rotation: @rotation(),
+    reached: @reached,
+    is_blocked: glide.is_blocked(@needle(), tap, whole),
+    is_caught: count < whole.size,
+  })
+
+  @route.extend(whole[..count])
   @flicks.push(tap)
   @seconds_gliding = 0.0
+  true
+}
+
+// Stops the needle dead. The catch goes into its flick, so that playing the flicks again gives this
+// same turn. Returns false if the needle is at rest.
+pub fn Attempt.catch_needle(edit self) -> Bool {
+  if @is_resting() { return false }
+  last = @flicks.size - 1
+  @flicks[last].caught_after = @reached - @launches[last].reached
+  @launches[last].is_caught = true
+  @route.truncate(@reached + 1)
   true
 }
 

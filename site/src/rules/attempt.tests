@@ -1,3 +1,4 @@
+import ./helpers { flick_and_catch }
 import ./sheets
 
 // With no pins, a tap across the point turns the needle by 0.019337° times its strength squared.
@@ -132,4 +133,66 @@ fn expect_alike(one: Attempt, other: Attempt) {
   expect one.is_resting() and one.flicks == other.flicks and one.needle() == other.needle()
   expect one.clockwise == other.clockwise and one.counterclockwise == other.counterclockwise
   expect one.blot == other.blot
+}
+
+const slide = Flick { place: 50, angle: 0, strength: 50 }
+
+test "a caught needle stays where it was, and the next flick starts from there" {
+  // It sets off at 300 cells a second, and has gone 72¾ when it's caught.
+  var attempt = Attempt([])
+  flick_and_catch(edit attempt, slide, 0.304)
+  expect attempt.flicks == [Flick { ..slide, caught_after: 72 }] and attempt.can_flick()
+  _ = attempt.advance(2.0)
+  expect attempt.needle().center() == paper.middle + Vector { x: 72.0 } and attempt.blot.area == 273
+  expect attempt.after(Flick { ..slide, strength: 20 }).blot.area == 273 + 18
+}
+
+test "a needle that's caught before its first step has stained nothing" {
+  var attempt = Attempt([])
+  flick_and_catch(edit attempt, slide, 0.0)
+  expect attempt.flicks == [Flick { ..slide, caught_after: 0 }]
+  expect attempt.can_flick() and attempt.blot.area == 0
+}
+
+test "a catch completes the turn from 180° until 190°, and not before or after" {
+  // These are 178.9°, 180.1°, 189.9° and 190.4° into a swing of 193.4°.
+  (seconds, turned, is_complete) =
+    each((1.09, 178, false), (1.11, 180, true), (1.3, 189, true), (1.316, 190, false))
+
+  var attempt = Attempt([])
+  flick_and_catch(edit attempt, swing(100), seconds)
+  expect degrees(attempt.rotation()) == turned and attempt.is_complete() == is_complete
+}
+
+test "a needle at rest can't be caught, whether or not it has been already" {
+  var attempt =
+    Attempt.replay([], each([slide][..0], [slide], [Flick { ..slide, caught_after: 9 }]))
+  before = attempt
+  expect not attempt.catch_needle()
+  expect_alike(attempt, before)
+}
+
+test "a glide that ends before its catch is whole" {
+  whole = Attempt.replay([], [slide])
+  late = Flick { ..slide, caught_after: whole.reached + each(0, 1, 1_000_000) }
+  expect Attempt.replay([], [late]).route == whole.route
+}
+
+test "a turn that's caught at any moments is played again just as it went" (
+  sheet: sheets.Sheet,
+  glides: [(Flick, Milliseconds); 3],
+) {
+  var live_play = Attempt(sheet.pins())
+  for (tap, hundredths) in glides {
+    _ = live_play.flick(tap)
+    _ = live_play.advance(F64(hundredths) / 100.0)
+    shown = live_play
+    expect live_play.catch_needle() == not shown.is_resting()
+    _ = live_play.advance(3.0)
+    expect live_play.needle() == shown.needle() and live_play.blot == shown.blot
+  }
+
+  again = Attempt.replay(sheet.pins(), live_play.flicks)
+  expect_alike(live_play, again)
+  expect live_play.launches == again.launches
 }

@@ -11,7 +11,8 @@ pub type Angle = Int where -180 <= it <= 180
 
 pub type Strength = Int where 1 <= it <= 100
 
-pub data Flick { place: Place, angle: Angle, strength: Strength }
+// If the player caught the needle, `caught_after` is how many steps of its glide it had taken.
+pub data Flick { place: Place, angle: Angle, strength: Strength, caught_after: Size? = none }
 pub Flick is Json
 
 // In cells from the needle's center, toward its point.

@@ -145,7 +145,8 @@ fn is_far(a: Spot, b: Spot) -> Bool {
   (a.x - b.x).abs() > longest_move or (a.y - b.y).abs() > longest_move
 }
 
-// Every position that the needle takes until it rests. It stops dead at the edge of the paper.
+// Every position that the needle takes until it rests, if nobody catches it. It stops dead at the
+// edge of the paper.
 pub fn path(start: Needle, tap: Flick, pins: [Vector]) -> List<Step> {
   claim if result.size > 0 { is_short(start, result[0].needle) }
   claim every i in 1..result.size { is_short(result[i - 1].needle, result[i].needle) }

@@ -1,4 +1,5 @@
 // What the tests of the rules share.
+import ./attempt { Attempt }
 import ./blot { Blot }
 import ./flick { Flick }
 import ./notation
@@ -17,6 +18,13 @@ pub fn blot_of(patches: [Patch]) -> Blot {
 
 pub fn flicks_of(written: Str) -> List<Flick> {
   notation.parse_flicks(written) else panic("the flicks are misspelled")
+}
+
+// Flicks the needle, and catches it this many seconds later.
+pub fn flick_and_catch(edit turn: Attempt, tap: Flick, seconds: F64) {
+  expect turn.flick(tap)
+  _ = turn.advance(seconds)
+  expect turn.catch_needle()
 }
 
 // A complete turn on the first sheet, which stains 18,876 cells.

@@ -1,5 +1,6 @@
 // Writes a turn as text that can go in a link, such as "gate_50.0.30_100.-90.60". After the sheet
-// come the place, the angle and the strength of each flick.
+// come the place, the angle and the strength of each flick. One that was caught after 72 steps ends
+// in ".c72".
 import ./attempt { Attempt }
 import ./flick { Angle, Flick, Place, Strength }
 import ./sheets { Sheet }
@@ -20,6 +21,7 @@ spec fn spelled(tap: Flick) -> [u8] {
     + signed_decimal(tap.angle)
     + ['.']
     + signed_decimal(tap.strength)
+    + (if tap.caught_after is some(count) { ['.', 'c'] + signed_decimal(count) } else { [] })
 }
 
 spec fn listed(flicks: [Flick]) -> [u8] { flicks.flat_map(tap => ['_'] + spelled(tap)) }
@@ -36,7 +38,9 @@ pub fn write(turn: Turn) -> Text {
 fn write_flick(tap: Flick) -> Text {
   claim result == spelled(tap)
 
-  "{tap.place}.{tap.angle}.{tap.strength}"
+  var text = "{tap.place}.{tap.angle}.{tap.strength}"
+  if tap.caught_after is some(count) { text.add(".c{count}") }
+  text
 }
 
 // A link has no score in it to forge. It's none unless its flicks really do turn the needle around.
@@ -92,13 +96,21 @@ fn parse_flick(text: Str) -> Flick? {
   claim every tap: Flick {
     if text == spelled(tap) { result == tap }
   } by {
-    has_three_parts(tap)
+    has_its_parts(tap)
   }
 
-  [place, angle, strength] = text.split('.').list() else return none
+  parts = text.split('.').list()
+  [place, angle, strength, ..] = parts else return none
+  caught_after: Size? = match parts[3..] {
+    [] => none
+    [count] => try Size.of(try (try count.strip_prefix("c")).to_int())
+    else => return none
+  }
+
   Flick {
     place: try Place.of(try place.to_int()),
     angle: try Angle.of(try angle.to_int()),
     strength: try Strength.of(try strength.to_int()),
+    caught_after,
   }
 }

@@ -28,3 +28,15 @@ test "a turn can have 200 flicks and no more" {
 test "flicks that make a turn on one sheet aren't a turn on another" {
   expect read(whole.replace("first", "gate")) is none
 }
+
+// Left alone, its last flick would go on to 194°.
+const caught = "first_20.-90.55_10.-170.35_80.120.55_90.10.40_20.-10.30_15.-110.60.c130"
+
+test "a catch is a fourth part of its flick, without which the turn isn't whole" {
+  expect read(caught).map(write) == caught and read(caught)?.flicks.last()?.caught_after == 130
+  expect read(caught.replace(".c130", each("", ".", ".c", ".c1", ".c13"))) is none
+}
+
+test "a catch that's damaged isn't a turn" {
+  expect parse("first_1.2.3." + each("c-1", "cx", "c4.c4", "c99999999999999999999")) is none
+}

@@ -77,6 +77,14 @@ test "earned bests read back as they were saved" {
   expect bests.by_sheet.size == 5 and Bests.read(json.encode(bests)) == bests
 }
 
+test "a best keeps its catch, and a flick with none is saved as it always was" {
+  var bests = Bests()
+  bests.offer(:first, on_trio("20.-90.55_10.-170.35_80.120.55_90.10.40_20.-10.30_15.-110.60.c130"))
+  text = json.encode(bests)
+  expect text.contains(`"strength":30},{"place":15,"angle":-110,"strength":60,"caught_after":130}]`)
+  expect Bests.read(text) == bests
+}
+
 fn read_back(saved: [(Text, Best)]) -> Bests {
   text = json.encode(Bests { by_sheet: Map.of(saved, entry => entry) })
   Bests.read(text) else panic("the bests are unreadable")

@@ -20,8 +20,9 @@ proof fn splits_into_flicks(flicks: [Flick]) {
   }
 }
 
-proof fn has_three_parts(tap: Flick) {
+proof fn has_its_parts(tap: Flick) {
   claim spelled(tap).parts('.')
     == [signed_decimal(tap.place), signed_decimal(tap.angle), signed_decimal(tap.strength)]
+      + (if tap.caught_after is some(count) { [['c'] + signed_decimal(count)] } else { [] })
   claim not spelled(tap).has('_')
 }
