@@ -17,6 +17,7 @@
 button { display: inline-flex; gap: 0.35rem; align-items: center; vertical-align: middle; font-weight: 600 }
 button :global(svg) { width: 0.7rem; height: 0.7rem; color: var(--quiet) }
 .blocked { color: var(--red) }
+.caught { color: var(--brass) }
 
 @media (pointer: coarse) {
   .flick-list :global(td) { height: 2.4rem }

@@ -17,6 +17,7 @@ data Row {
   cells: Int,
   turned: Int,
   is_blocked: Bool,
+  is_caught: Bool,
 }
 
 Row is fields.Fields
@@ -33,6 +34,7 @@ fn row_of(number: Int, entry: ledger.Entry) -> Row {
     cells: entry.cells,
     turned: words.degrees(entry.rotation),
     is_blocked: entry.is_blocked,
+    is_caught: entry.is_caught,
   }
 }
 
@@ -98,6 +100,7 @@ pub view FlickList() {
         "strength" => "{row.strength}%"
         "cells" => {
           if row.is_blocked { <span class="blocked">"blocked "</span> }
+          if row.is_caught { <span class="caught">"caught "</span> }
           "{row.cells.with_commas()}"
         }
         else => "{row.turned}°"

@@ -85,7 +85,7 @@ pub live can_redo = @work.history.can_redo()
 pub live is_clean = @current.flicks.is_empty() and @current.borrowed_area is none
 
 // Makes a sheet's saved flicks again. The last is left to glide, so that a turn which it completes
-// is finished like any other.
+// is finished like any other. But a needle that was caught stays where it was caught.
 fn resumed(on: Sheet, turns: Map<Text, List<Flick>>, borrowed: Map<Text, Loan>) -> Work {
   own: List<Flick> = turns.get(on.name) else []
   loan: read Loan? = if own.is_empty() { borrowed.get(on.name) } else { none }
@@ -99,6 +99,7 @@ fn resumed(on: Sheet, turns: Map<Text, List<Flick>>, borrowed: Map<Text, Loan>) 
     _ = so_far.flick(tap)
   }
 
+  if so_far.attempt.launches.last() is some(launch) and launch.is_caught { so_far.attempt.settle() }
   so_far
 }
 

@@ -90,14 +90,19 @@ pub fn gauges(tab: BrowserTab) -> Text { text_of(tab, "#turned, #area, #flicks")
 
 pub fn best(tab: BrowserTab) -> Text { text_of(tab, "#yardstick-best .cells") }
 
-// Opens the page just after `rough_turn` has been finished. That's quicker than dialing it.
-pub fn tab_after_rough_turn() -> BrowserTab {
+// Opens the page with these flicks saved on the first sheet. That's quicker than dialing them.
+pub fn tab_with_saved(flicks: List<Flick>) -> BrowserTab {
   tab = open_blank_tab()
   tab.set_frame_rate(10)
   tab.visit("/")
-  flicks = rough_turn.map(((place, angle, strength)) => Flick { place, angle, strength })
   tab.store(:local, "unfinished", "\{\"first\":{json.encode(flicks)}}")
   tab.reload()
+  tab
+}
+
+// Opens the page just after `rough_turn` has been finished.
+pub fn tab_after_rough_turn() -> BrowserTab {
+  tab = tab_with_saved(rough_turn.map(((place, angle, strength)) => Flick { place, angle, strength }))
   wait(2s)
   tab
 }

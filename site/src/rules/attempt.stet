@@ -186,6 +186,11 @@ pub fn Attempt.after(take self, tap: Flick) -> Attempt {
 pub fn Attempt.needle(self) -> Needle { @route[@reached].needle }
 pub fn Attempt.is_resting(self) -> Bool { @reached == @route.size - 1 }
 
+// Whether the needle has been caught in this flick. A replayed one may still be on its way there.
+pub fn Attempt.was_caught(self, at: Int) -> Bool {
+  @launches.get(at) is some(launch) and launch.is_caught and (@is_resting() or at < @flicks.size - 1)
+}
+
 // The net rotation, which is positive if it's clockwise.
 pub fn Attempt.rotation(self) -> Int { @clockwise - @counterclockwise }
 

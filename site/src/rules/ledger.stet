@@ -3,7 +3,7 @@ import ./attempt { Attempt, area_after, rotation_after }
 import ./flick { Flick }
 
 // `cells` is what the flick added to the score, and `rotation` is the net rotation after it.
-pub data Entry { tap: Flick, cells: Int, rotation: Int, is_blocked: Bool }
+pub data Entry { tap: Flick, cells: Int, rotation: Int, is_blocked: Bool, is_caught: Bool }
 
 // While the last flick glides, its entry says what it has done so far.
 pub fn of(turn: Attempt) -> List<Entry> {
@@ -35,6 +35,7 @@ pub fn of(turn: Attempt) -> List<Entry> {
       cells: (next?.area else turn.blot.area) - launch.area,
       rotation: next?.rotation else turn.rotation(),
       is_blocked: launch.is_blocked,
+      is_caught: turn.was_caught(i),
     })
   }
 

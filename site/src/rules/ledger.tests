@@ -1,4 +1,4 @@
-import ./helpers { flicks_of, rough_turn }
+import ./helpers { flick_and_catch, flicks_of, rough_turn }
 import ./needle { degree }
 import ./sheets { Sheet }
 
@@ -56,4 +56,28 @@ test "a swing isn't blocked for leaving one end where it was" {
   turn = Attempt.replay([], flicks_of("67.90.10"))
   expect (turn.needle().eye.position() - turn.route[0].needle.eye.position()).length() < 1.0
   expect blocked(of(turn)) == [false]
+}
+
+fn caught(entries: [Entry]) -> List<Bool> { entries.map(entry => entry.is_caught) }
+
+test "a caught flick has what it did until the catch, and isn't blocked however early that was" {
+  (seconds, cells) = each((0.0, 0), (0.004, 202), (0.304, 273))
+  var turn = Attempt([])
+  flick_and_catch(edit turn, flicks_of("50.0.50")[0], seconds)
+  for played in [turn, Attempt.replay([], turn.flicks)] {
+    expect of(played)[0].cells == cells
+    expect caught(of(played)) == [true] and blocked(of(played)) == [false]
+  }
+}
+
+test "a flick that's made again is marked only once it has got to its catch" {
+  var turn = Attempt.replay([], flicks_of("50.0.50.c72"))
+  expect turn.flick(flicks_of("50.180.50.c9")[0]) and caught(of(turn)) == [true, false]
+  turn.settle()
+  expect caught(of(turn)) == [true, true]
+}
+
+test "a glide that ends before its catch isn't marked" {
+  // Each slide takes 113 steps.
+  expect caught(on_trio(flicks_of("50.0.50.c113_50.180.50.c112_50.0.50"))) == [false, true, false]
 }
