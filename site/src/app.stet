@@ -28,7 +28,7 @@ live advice = if replay.playing is some(watched) {
     words.outlook_of_change(after, foresight.whole_turn, game.current.blot.area)
   }
 } else if game.choice is some(choice) {
-  words.instruction(choice.at, hand.is_inserting)
+  words.instruction(choice.at, hand.is_inserting, game.current.was_caught(choice.at))
 } else {
   words.advice(game.current)
 }

@@ -46,10 +46,23 @@ pub live aim: Flick? = if @grip is some(held) {
 
 // What the sliders show, during a pull and otherwise.
 pub live setting = @aim else @on_sliders
-live on_sliders: Flick = if game.choice is some(choice) { @trial else choice.tap } else { @dialed }
 
-// What letting go, or pressing the sliders' button, would do to the chosen flick.
-pub live change: Change = if @is_inserting { :insert(@setting) } else { :replace(@setting) }
+// The sliders set a new flick, so they never take over a chosen one's catch.
+live on_sliders: Flick = if game.choice is some(choice) {
+  @trial else Flick { ..choice.tap, caught_after: none }
+} else {
+  @dialed
+}
+
+// What letting go, or pressing the sliders' button, would do to the chosen flick. Until the player
+// aims, there's no forecast to warn of a lost catch, so the flick is replaced by itself.
+pub live change: Change = if @is_inserting {
+  :insert(@setting)
+} else if game.choice is some(choice) and @aim is none and @trial is none {
+  :replace(choice.tap)
+} else {
+  :replace(@setting)
+}
 
 pub live forecast = @aim.map(tap => game.at_hand.after(tap))
 

@@ -47,8 +47,12 @@ pub fn commentary(shown: Attempt) -> Text {
 }
 
 // What to do with the chosen flick, which is at `at`.
-pub fn instruction(at: Int, is_inserting: Bool) -> Text {
+pub fn instruction(at: Int, is_inserting: Bool, was_caught: Bool) -> Text {
   if is_inserting { return "Aim a new flick to go before flick {at + 1}." }
+  if was_caught {
+    return "The paper is as it was before flick {at + 1}, which was caught. A new aim will glide to its end."
+  }
+
   "The paper is as it was before flick {at + 1}. Aim a flick to replace it."
 }
 

@@ -70,3 +70,14 @@ test "after any changes, a turn and its list are what its flicks give when playe
 
   expect turn.blot == by_hand.blot and turn.rotation() == by_hand.rotation()
 }
+
+test "a later flick is caught again after as many steps, if its glide still gets that far" {
+  slid = Attempt.replay([], flicks_of("50.0.10_50.0.50.c72"))
+  moved = apply(slid, 0, :replace(tap_of("50.0.20"))).turn
+  expect moved.blot.area == 201 + 18 + 72 and moved.was_caught(1)
+
+  // This slide of 112½ cells leaves the next only 37½ before the edge.
+  cramped = apply(slid, 0, :replace(tap_of("50.0.50"))).turn
+  expect cramped.blot.area == 350 and not cramped.was_caught(1)
+  expect apply(cramped, 0, :remove).turn.blot.area == 201 + 72
+}
