@@ -33,10 +33,22 @@ live advice = if replay.playing is some(watched) {
   words.advice(game.current)
 }
 
-type Command = flick | previous | next | insert | remove | stop | undo | redo | clean_sheet | help
+type Command =
+  | flick
+  | catch_needle
+  | previous
+  | next
+  | insert
+  | remove
+  | stop
+  | undo
+  | redo
+  | clean_sheet
+  | help
 
 const commands: List<shortcuts.Command<Command>> = [
   shortcuts.Command { id: :flick, label: "Flick, replace or insert as the sliders say", keys: "f" },
+  shortcuts.Command { id: :catch_needle, label: "Catch the gliding needle", keys: "s" },
   shortcuts.Command { id: :previous, label: "Choose the previous flick, or the last", keys: "p" },
   shortcuts.Command { id: :next, label: "Choose the next flick, or the first", keys: "n" },
   shortcuts.Command { id: :insert, label: "Switch between replacing and inserting", keys: "i" },
@@ -59,6 +71,7 @@ fn run(command: Command) {
 
   match command {
     :flick => hand.flick_as_set()
+    :catch_needle => game.catch_needle()
     :previous => flick_list.step_to((game.choice?.at else game.current.flicks.size) - 1)
     :next => flick_list.step_to((game.choice?.at else -1) + 1)
     :insert => hand.set_inserting(not hand.is_inserting)

@@ -82,12 +82,13 @@ test "a gliding needle can't be taken hold of" {
   pull(tab, (0.0, 0.0), (-85.0, 0.0))
   tab.pointer_up()
   wait(100ms)
-  expect text_of(tab, "#advice") == "Gliding…"
+  expect text_of(tab, "#advice") == "Gliding… Press the paper, or S, to catch it."
+  so_far = text_of(tab, "#area")
   pull(tab, (50.0, 0.0), (50.0, 85.0))
   wait(2s)
   tab.pointer_up()
   wait(2s)
-  expect text_of(tab, "#area") == "313" and text_of(tab, "#flicks") == "cells, in 1 flick"
+  expect text_of(tab, "#area") == so_far and text_of(tab, "#flicks") == "cells, in 1 flick"
 }
 
 test "the whole paper is on the screen, and nothing runs off the side" {

@@ -129,6 +129,13 @@ pub fn flick(tap: Flick) {
   sound.tap()
 }
 
+// A catch belongs to its flick's step of Undo, so it records none of its own.
+pub fn catch_needle() {
+  if not @work.attempt.catch_needle() { return }
+  if @current.is_complete() { finish(@sheet, @current) } else { sound.tap() }
+  save_progress()
+}
+
 pub fn choose_flick(at: Int) {
   @work.choice = Choice { at, tap: @current.flicks[at], before: rework.before(@current, at) }
 }

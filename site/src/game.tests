@@ -66,7 +66,7 @@ test "a flick that's undone in its glide goes on gliding when it's redone" {
   wait(200ms)
   tab.press("u")
   tab.press("r")
-  expect text_of(tab, "#advice") == "Gliding…"
+  expect text_of(tab, "#advice") == "Gliding… Press the paper, or S, to catch it."
   wait(2s)
   expect text_of(tab, "#turned") == "48°"
 }

@@ -24,6 +24,7 @@ pub var is_inserting = false
 
 pub live can_choose = game.current.is_resting() and not replay.is_on
 pub live can_aim = game.at_hand.can_flick() and not replay.is_on
+live can_catch = not game.current.is_resting() and not replay.is_on
 pub live is_pulling = @grip is not none
 
 // The place on the needle that's held, or that a press would take hold of.
@@ -73,7 +74,9 @@ fn position(event: PointerEvent) -> Vector {
 }
 
 pub fn press(event: PointerEvent) {
-  if event.button != 0 or @is_pulling or not @can_aim { return }
+  if event.button != 0 { return }
+  if @can_catch { return game.catch_needle() }
+  if @is_pulling or not @can_aim { return }
   begun = Pull.begin(game.at_hand.needle(), position(event), cells_per_pixel(event)) else return
   @grip = Grip { pointer_id: event.id, pull: begun }
   @is_dialing = false

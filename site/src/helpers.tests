@@ -102,7 +102,12 @@ pub fn tab_with_saved(flicks: List<Flick>) -> BrowserTab {
 
 // Opens the page just after `rough_turn` has been finished.
 pub fn tab_after_rough_turn() -> BrowserTab {
-  tab = tab_with_saved(rough_turn.map(((place, angle, strength)) => Flick { place, angle, strength }))
+  tab = tab_with_saved(rough_turn.map(((place, angle, strength)) => Flick {
+    place,
+    angle,
+    strength,
+  }))
+
   wait(2s)
   tab
 }

@@ -27,7 +27,7 @@ const tips: List<Text> = [
 // What to do next.
 pub fn advice(shown: Attempt) -> Text {
   turned = degrees(shown.rotation())
-  if not shown.is_resting() { return "Gliding…" }
+  if not shown.is_resting() { return "Gliding… Press the paper, or S, to catch it." }
   if shown.is_complete() { return "The needle faces backward. The turn is complete." }
   if shown.flicks.is_empty() {
     return "Pull back from an end to spin the needle, or along it to slide it."

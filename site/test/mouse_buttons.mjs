@@ -1,7 +1,7 @@
 #!/usr/bin/env node
-// Drags the needle of the built page with each mouse button. Only the main one may flick it,
-// and only while it's held. A page test can drag with that button alone, and can't lose its
-// release, so this drives Chromium itself.
+// Drags the needle of the built page with each mouse button. Only the main one may catch it
+// or flick it, and only while it's held. A page test can drag with that button alone, and can't
+// lose its release, so this drives Chromium itself.
 import assert from "node:assert/strict";
 import { setTimeout as sleep } from "node:timers/promises";
 import { evaluate, send, textOf, waitForText, withPage } from "./support/page.mjs";
@@ -49,4 +49,17 @@ await withPage(async () => {
   await drag("left", -85);
   await waitForText("area", "313");
   assert.equal(await textOf("flicks"), "cells, in 1 flick");
+
+  // Once it rests, frames are held back, so that the next glide lasts as long as these presses take.
+  await waitForText("advice", "180° to go. Pull along the needle to slide it. That stains almost nothing.");
+  await evaluate(`void (window.requestAnimationFrame = () => 0)`);
+  await evaluate(`document.querySelector("form").requestSubmit()`);
+  await waitForText("flicks", "cells, in 2 flicks");
+  for (const button of ["right", "middle", "left"]) {
+    assert.match(await textOf("advice"), /^Gliding/, `it was caught before the ${button} button`);
+    await drag(button, 55);
+  }
+
+  assert.equal(await evaluate(`document.querySelectorAll(".caught").length`), 1);
+  assert.equal(await textOf("flicks"), "cells, in 2 flicks");
 });

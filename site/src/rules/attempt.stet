@@ -188,7 +188,9 @@ pub fn Attempt.is_resting(self) -> Bool { @reached == @route.size - 1 }
 
 // Whether the needle has been caught in this flick. A replayed one may still be on its way there.
 pub fn Attempt.was_caught(self, at: Int) -> Bool {
-  @launches.get(at) is some(launch) and launch.is_caught and (@is_resting() or at < @flicks.size - 1)
+  @launches.get(at) is some(launch)
+    and launch.is_caught
+    and (@is_resting() or at < @flicks.size - 1)
 }
 
 // The net rotation, which is positive if it's clockwise.
