@@ -224,3 +224,11 @@ test "a borrowed turn that's caught as it glides again is saved so, and stays bo
   expect gauges(tab) == caught and tab.count(css(".caught")) == 1 and best(tab) == ""
   expect text_of(tab, "#borrowed").ends_with("unless it ends under 16,097 cells.")
 }
+
+test "the help explains catching, and lists its key" {
+  tab = open_tab("/")
+  tab.press("?")
+  for words in ["Catching the needle", "or press S.", "Catch the gliding needle"] {
+    expect tab.has_text(css("dialog"), words)
+  }
+}

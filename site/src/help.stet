@@ -19,6 +19,12 @@ pub view Help(children: view(), on.close) {
       "A finished turn earns a star, with a second for beating the circle and a third for beating "
       "the triangle. Choose a shape's card to trace it on the paper."
     </p>
+    <h3>"Catching the needle"</h3>
+    <p>
+      "While the needle glides, press anywhere on the paper, or press S. It stops dead and stains "
+      "nothing more, and if it faces backward, the turn is complete. Undo takes back the flick and "
+      "its catch together. A replay can't be caught."
+    </p>
     <h3>"Reworking a turn"</h3>
     <p>
       "Choose a flick in the list, even in a finished turn, and the paper goes back to just before "
@@ -29,6 +35,7 @@ pub view Help(children: view(), on.close) {
       <li>"While you aim, a red outline shows the whole turn that you'd get."</li>
       <li>"Escape or Cancel leaves the turn as it was. Each change can be undone and redone."</li>
       <li>"A flick is blocked if a pin or the edge keeps both ends from moving a whole cell."</li>
+      <li>"A later flick keeps its catch. A flick that you aim anew glides to its end."</li>
       <li>
         "Work on this puts your best, the computer's turn or a friend's on the sheet. Someone "
         "else's turn is borrowed, and sets no best and adds no stars until you make it smaller."
