@@ -232,3 +232,14 @@ test "the help explains catching, and lists its key" {
     expect tab.has_text(css("dialog"), words)
   }
 }
+
+test "on a phone, the list's marks neither hide a flick's cells nor make its row taller" {
+  tab = tab_with_saved(flicks_of("100.-90.60.c150_100.-90.60_100.-90.60_100.-90.50.c0"))
+  tab.resize(340, 700)
+  expect listed(tab, "Cells") == ["caught 12,911", "9,611", "blocked 1", "blocked caught 0"]
+  cells = [2, 3, 4, 5].map(row => css("#flick-list [aria-rowindex='{row}'] [data-label=Cells]"))
+  for cell in cells {
+    expect not tab.overflows_horizontally(cell)
+    expect (tab.bounding_box(cell).height - tab.bounding_box(cells[1]).height).abs() < 1.0
+  }
+}

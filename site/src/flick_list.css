@@ -12,6 +12,7 @@
 .flick-list :global(th) { font-size: 0.75rem; background: var(--raised); color: var(--quiet) }
 .flick-list :global(td) { background: none }
 .flick-list :global(th:nth-child(5)) { width: 24% }
+.flick-list :global(td:nth-child(5)) { white-space: normal; line-height: 1.05 }
 .flick-list :global(tr:has([aria-current="true"]) td) { background: var(--ink) }
 .flick-list :global(tr:has(:enabled:not([aria-current="true"])):hover td) { background: var(--raised) }
 button { display: inline-flex; gap: 0.35rem; align-items: center; vertical-align: middle; font-weight: 600 }
