@@ -58,6 +58,18 @@ pub type Attempt {
     launch.area == area_after(@pins, @flicks[..i])
       and launch.rotation == rotation_after(@pins, @flicks[..i])
   }
+  // Each glide began where the earlier ones ended, and is marked if a catch cuts it short.
+  claim every i, launch in @launches {
+    launch.reached == route_of(@pins, @flicks[..i]).size - 1
+      and launch.is_caught == is_cut_short(@pins, @flicks[..i], @flicks[i])
+  }
+  claim if @launches.last() is some(launch) { launch.reached <= @reached }
+  // A needle at rest, whether or not it was caught, doesn't move or stain until it's flicked.
+  claim every method except [flick] {
+    if old @is_resting() {
+      @is_resting() and @needle() == old @needle() and identical(@blot, old @blot)
+    }
+  }
   // Time passing changes nothing but how far along its route the needle is.
   claim every method except [flick, catch_needle] {
     identical(@pins, old @pins) and @flicks == old @flicks and identical(@route, old @route)
@@ -77,6 +89,13 @@ pub spec fn route_of(pins: [Vector], flicks: [Flick]) -> [Step] {
 // A glide that ends before its catch is left whole.
 pub spec fn until_caught(whole: [Step], tap: Flick) -> [Step] {
   if tap.caught_after is some(count) and count < whole.size { whole[..count] } else { whole }
+}
+
+// Whether a flick that's made after the `earlier` ones is caught before its glide would end.
+pub spec fn is_cut_short(pins: [Vector], earlier: [Flick], tap: Flick) -> Bool {
+  before = route_of(pins, earlier)
+  tap.caught_after is some(count)
+    and count < glide.path(before[before.size - 1].needle, tap, pins).size
 }
 
 pub spec fn ends_backward(route: [Step]) -> Bool {
@@ -250,6 +269,22 @@ pub fn Attempt.flick(edit self, tap: Flick) -> Bool {
 // Stops the needle dead. The catch goes into its flick, so that playing the flicks again gives this
 // same turn. Returns false if the needle is at rest.
 pub fn Attempt.catch_needle(edit self) -> Bool {
+  claim result == not old @is_resting()
+  claim result or identical(self, old self)
+
+  // It rests just where it was, with the ink and the rotation that it had.
+  claim @is_resting() and @needle() == old @needle() and identical(@blot, old @blot)
+  claim identical(@route, old @route[..=@reached]) and identical(@pins, old @pins)
+  claim @clockwise == old @clockwise and @counterclockwise == old @counterclockwise
+
+  // The last flick gains a catch, and no flick changes in any other way or becomes blocked.
+  claim @flicks.size == old @flicks.size and (if result { @was_caught(@flicks.size - 1) })
+  claim every i, tap in old @flicks {
+    @launches[i].is_blocked == (old @launches)[i].is_blocked
+      and @flicks[i] == Flick { ..tap, caught_after: @flicks[i].caught_after }
+      and (i == @flicks.size - 1 or @flicks[i] == tap)
+  }
+
   if @is_resting() { return false }
   last = @flicks.size - 1
   @flicks[last].caught_after = @reached - @launches[last].reached
@@ -341,6 +376,24 @@ pub proof fn replay_is_faithful(played: Attempt) {
   claim identical(again.blot, played.blot) and again.is_complete() == played.is_complete()
 
   same_flicks_end_alike(again, played)
+}
+
+// The route as it was defined before there was catching, with every glide whole.
+spec fn route_left_alone(pins: [Vector], flicks: [Flick]) -> [Step] {
+  claim result.size > 0
+
+  tap = flicks.last() else return [Step { needle: start, time: 0.0 }]
+  before = route_left_alone(pins, flicks[..flicks.size - 1])
+  before + glide.path(before[before.size - 1].needle, tap, pins)
+}
+
+// Catching takes nothing from a turn in which nothing is caught. Its ink and its rotation follow
+// from its route.
+pub proof fn uncaught_glides_are_whole(pins: [Vector], flicks: [Flick]) {
+  require flicks.all(tap => tap.caught_after is none)
+  claim identical(route_of(pins, flicks), route_left_alone(pins, flicks))
+
+  if flicks.size > 0 { uncaught_glides_are_whole(pins, flicks[..flicks.size - 1]) }
 }
 
 // The score depends on nothing but the route.

@@ -17,6 +17,7 @@ pub fn of(turn: Attempt) -> List<Entry> {
       entry.rotation == rotation_after(turn.pins, turn.flicks[..i + 1])
         and entry.cells
           == area_after(turn.pins, turn.flicks[..i + 1]) - area_after(turn.pins, turn.flicks[..i])
+        and entry.is_caught == attempt.is_cut_short(turn.pins, turn.flicks[..i], turn.flicks[i])
     }
   }
 
