@@ -102,6 +102,9 @@ The ticket left these open:
   replaces a caught flick. A change shows no glide, so it can't be caught. Pressing Replace without
   aiming leaves the flick as it was, with its catch.
 - A flick that glides again, after a reload, Undo or Redo, can be caught like any other.
+- A page from before catching, such as one in a tab that was left open, reads each flick without its
+  catch and refuses a link that has one. If it saves, it erases those catches, and any best that
+  needed one.
 
 ## What's proved
 
@@ -129,8 +132,20 @@ Flicks, forecasts and replays:
 - A flick is refused exactly when the needle is moving or the turn is complete, and a refused flick
   changes nothing. Any other keeps the route so far, and adds a glide to its end.
 - A frame takes the steps that have come due, and no others.
-- The same flicks among the same pins always come to rest with the same route, blot and totals. So
-  the frame rate makes no difference, and a forecast and a replay give what live play gives.
+- The same flicks and catches among the same pins always come to rest with the same route, blot and
+  totals. So the frame rate makes no difference, a replay gives what live play gave, and a flick
+  that's left alone gives what was forecast.
+
+Catching:
+
+- A catch is refused exactly when the needle is at rest, and then changes nothing. Any other leaves
+  the needle at rest where it was, with the same ink and rotation.
+- A needle at rest doesn't move or stain until it's flicked. That a caught one is still at rest
+  after Undo, Redo or a reload is only tested.
+- A catch changes only the last flick, and not its place, angle or strength, or whether it's blocked.
+- Once a flick has come to rest, the list marks it as caught exactly when a catch cut its glide short.
+- In a turn with no catch, the route is every flick's whole glide, end to end. That the glides and
+  the ink are what they were before is only tested, by the recorded areas of known turns.
 
 Reworking:
 
@@ -141,8 +156,8 @@ Reworking:
   that has come to rest has the cells and the rotation that playing that far would give.
 - The forecast of a change has the outline, area, rotation, completeness and dropped flicks that
   making the change gives.
-- Borrowing a turn records its area, and no flick, frame or change alters that record. Carrying it
-  through Undo, Redo and a reload is only tested.
+- Borrowing a turn records its area, and no flick, frame, catch or change alters that record.
+  Carrying it through Undo, Redo and a reload is only tested.
 
 Links and bests:
 
@@ -179,9 +194,10 @@ Only a bug could fail these, so each is a panic.
 - That the text which is saved for the bests can be decoded again.
 - The page: gestures, the figures and drawings that it shows, Undo and Redo, saving bests and
   unfinished or borrowed turns, replays and links. That includes its giving the rules the right sheet
-  and flicks, and marking the right turns as borrowed. A saved area to beat is taken on trust.
-- One script in site/test/ drags with the right and middle buttons, which are ignored, and loses a
-  release. The other reworks a turn of 200 flicks.
+  and flicks, marking the right turns as borrowed, and which presses catch the needle. A saved area
+  to beat is taken on trust.
+- One script in site/test/ drags with the right and middle buttons, which neither flick nor catch,
+  and loses a release. The other reworks a turn of 200 flicks.
 
 The sounds aren't tested, beyond the Mute button being remembered. Nor is the forecast's fallback for
 a worker that can't be loaded. Speed was measured by hand.
