@@ -108,20 +108,24 @@ The ticket left these open:
 
 ## What's proved
 
+The proofs cover the rules, in site/src/rules/. The physics and the page are only tested, and the
+page includes Undo, Redo, reloads, what's drawn, and when each rule is used. The proofs don't rule
+out a panic, such as one from the checks below.
+
 Ink:
 
 - The score is always the number of stained cells.
-- A cell has ink on it exactly when the needle has crossed it. Between two steps, each end is taken
-  to move in a straight line, and the claim covers 51,201 places along the needle at each of 51,201
-  moments.
+- A cell has ink on it exactly when the needle has crossed it. The needle counts as a line with no
+  width, whose ends move straight from one step of a glide to the next. "Crossed" goes by 51,201
+  places along it, at 51,201 moments in each step.
 - A step that crosses only old ink adds nothing to the score.
 
 Turning:
 
-- A turn is complete exactly when the needle has no steps left to take, and its heading is at least
-  180° and less than 190° from where it began.
-- The clockwise total is the sum of the steps that turned clockwise, and likewise the other. One
-  less the other always equals the change of heading.
+- A turn is complete exactly when the needle is at rest, at least 180° and less than 190° round from
+  where it began.
+- The clockwise and counterclockwise totals each count just the turning that went their way. Their
+  difference is always the needle's net rotation.
 - The needle's ends lie 200 cells apart in the direction of its heading, to within a hundredth of a
   cell. That goes by Stet's `cos` and `sin`, whose values are only tested.
 - A complete turn has passed within 3° of every heading from forward to backward, and left ink
@@ -130,22 +134,22 @@ Turning:
 Flicks, forecasts and replays:
 
 - A flick is refused exactly when the needle is moving or the turn is complete, and a refused flick
-  changes nothing. Any other keeps the route so far, and adds a glide to its end.
-- A frame takes the steps that have come due, and no others.
-- The same flicks and catches among the same pins always come to rest with the same route, blot and
-  totals. So the frame rate makes no difference, a replay gives what live play gave, and a flick
-  that's left alone gives what was forecast.
+  changes nothing. Any other glides on from where the needle lies.
+- Each frame moves the needle as far along its glide as the time allows, and no further.
+- The same flicks, caught at the same steps and among the same pins, always end with the same path,
+  blot and rotation. So the frame rate doesn't change a glide, a replay gives what live play gave,
+  and a flick that's left alone gives what was forecast.
 
 Catching:
 
 - A catch is refused exactly when the needle is at rest, and then changes nothing. Any other leaves
   the needle at rest where it was, with the same ink and rotation.
-- A needle at rest doesn't move or stain until it's flicked. That a caught one is still at rest
-  after Undo, Redo or a reload is only tested.
+- A needle at rest doesn't move or stain until it's flicked. That doesn't cover a reload, after
+  which an uncaught last flick glides again, and a press can cut it short.
 - A catch changes only the last flick, and not its place, angle or strength, or whether it's blocked.
 - Once a flick has come to rest, the list marks it as caught exactly when a catch cut its glide short.
-- In a turn with no catch, the route is every flick's whole glide, end to end. That the glides and
-  the ink are what they were before is only tested, by the recorded areas of known turns.
+- In a turn with no catch, every flick glides to its end. That the glides and the ink are the same
+  as before there was catching is only tested, by the recorded areas of known turns.
 
 Reworking:
 
@@ -155,24 +159,23 @@ Reworking:
 - The list has each flick in order, and its cells add up to the score, even during a glide. A flick
   that has come to rest has the cells and the rotation that playing that far would give.
 - The forecast of a change has the outline, area, rotation, completeness and dropped flicks that
-  making the change gives.
-- Borrowing a turn records its area, and no flick, frame, catch or change alters that record.
-  Carrying it through Undo, Redo and a reload is only tested.
+  making the change gives. While the aim moves, the page may still show an earlier aim's forecast.
+- A borrowed turn remembers the area that it has to beat, through any flick, catch or change.
 
 Links and bests:
 
-- The text of a link is accepted only as a whole turn of up to 200 flicks on its sheet. What's
-  written for such a turn always reads back as that turn.
-- Offering an attempt replaces a sheet's best exactly when it's a complete turn, is the first
-  there or smaller than the best, and, if it's borrowed, is smaller than the area that it records.
-  The other sheets' bests stay as they were.
-- A best's flicks are a whole turn on its sheet, and its area is what they stain. That holds after
-  reading any saved text, and each offer keeps it so.
-- Reading saved text that can be decoded loses no earned best.
-- A new best's margin is the old best's area less its own. A saved margin is taken on trust.
-
-The proofs are about site/src/rules/, and about calls that return. They don't rule out a panic, such
-as one from the checks below.
+- A link is accepted only if it holds a complete turn of up to 200 flicks on its sheet. The link
+  that's written for such a turn always reads back as that turn.
+- When the page hands in a turn, it becomes the sheet's best exactly when it's complete and smaller
+  than any best there. A borrowed turn must also be smaller than the area that it has to beat. The
+  other sheets' bests stay as they were.
+- A best's flicks always make a complete turn on its sheet, and its area is what they stain,
+  whatever was saved in the browser.
+- If the saved bests can be decoded, reading them keeps each one whose flicks still make a complete
+  turn of its area. That's no guard against a change to the physics or the pins, or against a page
+  from before catching.
+- A new best is said to win by the old best's area less its own. Once saved, that figure is taken on
+  trust.
 
 ## What's checked as it runs
 
@@ -194,8 +197,9 @@ Only a bug could fail these, so each is a panic.
 - That the text which is saved for the bests can be decoded again.
 - The page: gestures, the figures and drawings that it shows, Undo and Redo, saving bests and
   unfinished or borrowed turns, replays and links. That includes its giving the rules the right sheet
-  and flicks, marking the right turns as borrowed, and which presses catch the needle. A saved area
-  to beat is taken on trust.
+  and flicks, handing in each complete turn, marking the right turns as borrowed, and which presses
+  catch the needle. It also includes that Undo, Redo and a reload leave a caught needle at rest, and
+  a borrowed turn borrowed. A saved area to beat is taken on trust.
 - One script in site/test/ drags with the right and middle buttons, which neither flick nor catch,
   and loses a release. The other reworks a turn of 200 flicks.
 
