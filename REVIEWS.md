@@ -44,3 +44,58 @@ Each of these was seen, and could cost a player work. README.md or a comment in 
 7. **A catch can be hidden, and come back.** Flick (50, 0, 10), and then (50, 0, 60) caught after
    100 steps. Change the first strength to 50, and the second flick loses its mark. Change it back,
    and that flick is cut short again. In between, nothing shows that it has a catch.
+
+## 2027-01-09, a second look at the same code (636d3d2)
+
+**One bug found,** in the layout on small phones. No wrong score, lost best or panic was seen.
+Everything was tried in the released page in headless Chromium, with phones emulated.
+
+### The bug
+
+**On a small phone that's held sideways, the paper hides every control, and swiping won't scroll.**
+
+- **Input.** On a touch screen of 640 × 360, open a friend's link, such as
+  `/?turn=first_20.-90.55_10.-170.35_80.120.55_90.10.40_20.-10.30_15.-110.55`. Swipe up or down to
+  reach My turn. Pressing Show me on a clean sheet leads to the same trap.
+- **The right answer.** The player can see the whole paper and reach the buttons, as at 667 × 375.
+  The game is meant for phones, and app.tests asks that "the whole paper is on the screen".
+- **What it did.** The paper is 608 pixels tall, and fills the screen from top to bottom. No button
+  or advice is in sight. Of 36 swipes across the width, only those within about 6 pixels of a side
+  scrolled the page. At 568 × 320, none of the 36 did. So the friend is stuck in the replay until
+  they turn the phone upright.
+
+### What else was tried
+
+- Twelve window sizes from 320 × 568 to 2560 × 1300. A pull that leaves the paper, or meets a resize
+  or the help. A pen, held keys, Caps Lock, modifiers, and double clicks on eight more buttons.
+- 200 random changes on the five sheets, in turns with catches. The real worker's forecast always
+  had the area, degrees and completeness that the change then gave, and said if flicks would drop.
+- The 97 tests that `stet test --js` can run as JavaScript, which pass.
+- Storage that's forbidden, a page that's frozen during a glide, and going Back to a page after
+  another tab had set a best. No best was lost.
+- Nudging the browser's `Math.sin` and `Math.cos`, as another browser might differ. The computer's
+  five turns kept their areas.
+- Frame times and memory in long turns, and a slow worker script.
+
+### For the owner to decide
+
+These go on from the seven above. Each was seen.
+
+8. **Holding F, or pressing it twice, makes a change and then an extra flick.** Play the opening,
+   choose flick 4 and set Strength to 38. The forecast is 16,831 cells at 130°. Hold F until it
+   repeats, and the turn has six flicks, with 19,133 cells at 144°. One Undo removes the extra one.
+   Holding Enter makes only the change.
+9. **The computer's own turn can become the player's best, by way of a link.** Work on the
+   computer's turn on Trio, and change flick 7's angle to 73, for 16,099 cells. Copy its link, open
+   it, work on it, and change the angle back to 72. The computer's 16,097 is now "your best". Rule 5
+   holds as it's worded, since the turn that was borrowed is the link's.
+10. **The list doesn't say which way the needle has turned.** Flick (100, 90, 30) and then
+    (100, -90, 42). It gives 17° and then 16°, though the second flick swung 33°, to the other side.
+11. **S doesn't catch with Shift held, or on a Russian keyboard layout.** A press on the paper still
+    does, and so does S with Caps Lock.
+12. **Long turns are heavy.** With 200 hard flicks at a phone's size, a frame of a glide takes about
+    75 ms, against 16 ms with 30, which makes a catch hard to time. That's without a GPU. Each sheet
+    with a full 100 steps of Undo holds about 115 MB, and five such sheets held 575 MB.
+13. **A slow connection can hold up the first forecast of a change.** With the worker's script
+    taking 2 seconds to arrive and not cached, two seconds of aiming asked for it nine times.
+    "Working out the whole turn…" then stayed for 16 seconds more.
