@@ -1,12 +1,11 @@
 import random
 import test_tabs { BrowserTab, css, open_tab, wait }
 import ./helpers {
-  best, dial, gauges, play, replace_flick, rough_turn, sheet, tab_after_rough_turn, text_of,
+  best, dial, gauges, play, replace_flick, rough_link, rough_turn, sheet, tab_after_rough_turn,
+  text_of,
 }
 
 with test_tabs
-
-const rough_link = "/?turn=first_20.-90.55_10.-170.35_80.120.55_90.10.40_20.-10.30_15.-110.55"
 
 fn is_borrowed(tab: BrowserTab) -> Bool { tab.count(css("#borrowed")) > 0 }
 

@@ -64,6 +64,8 @@ pub const rough_turn: List<(Int, Int, Int)> = [
   (20, -90, 55), (10, -170, 35), (80, 120, 55), (90, 10, 40), (20, -10, 30), (15, -110, 55),
 ]
 
+pub const rough_link = "/?turn=first_20.-90.55_10.-170.35_80.120.55_90.10.40_20.-10.30_15.-110.55"
+
 // One column of the list of flicks.
 pub fn listed(tab: BrowserTab, heading: Str) -> List<Text> {
   tab.texts(css("#flick-list td[data-label={heading}]"))
