@@ -1,6 +1,7 @@
 // The page on touch screens, where a swipe on the paper never scrolls.
-import test_tabs { BoundingBox, BrowserTab, css, open_blank_tab }
-import ./helpers { canvas, rough_link }
+import random
+import test_tabs { BoundingBox, BrowserTab, css, open_blank_tab, wait }
+import ./helpers { canvas, rough_link, set_sliders }
 
 with test_tabs
 
@@ -40,14 +41,15 @@ fn Phone.swipe(self, is_scrolling_down: Bool) {
     else panic("there's nowhere to swipe")
   to = from + @height * (if is_scrolling_down { -0.5 } else { 0.5 })
 
-  top = @tab.bounding_box(css("html")).y
-  @tab.finger_down(css("html"), x, from - top)
-  @tab.finger_move(css("html"), x, to.clamp(1.0, @height - 1.0) - top)
+  surface = css(if @tab.count(css("dialog")) > 0 { "dialog" } else { "html" })
+  corner = @tab.bounding_box(surface)
+  @tab.finger_down(surface, x - corner.x, from - corner.y)
+  @tab.finger_move(surface, x - corner.x, to.clamp(1.0, @height - 1.0) - corner.y)
   @tab.finger_up()
 }
 
 fn Phone.swipe_to(self, target: Str) {
-  for _ in 0..12 {
+  for _ in 0..20 {
     box = @tab.bounding_box(target)
     if @shows(box) { break }
     @swipe(is_scrolling_down: box.y > 0.0)
@@ -68,4 +70,75 @@ test "on a small phone, a friend's link shows the whole paper, and swipes reach 
   expect phone.shows_paper()
   for button in ["Try again", "Next sheet", "Copy link"] { phone.swipe_to(button) }
   expect not phone.tab.overflows_horizontally(css("html, .notice footer"))
+}
+
+// Upright screens: the smallest, two that are nearly square, and two that are drawn at random.
+fn screens(seed: Int) -> List<(Int, Int)> {
+  var rng = random.new(seed)
+  var sizes: List<(Int, Int)> = [(320, 568), (567, 568), (640, 641)]
+  for spread in [150, 900] {
+    sizes.push((320 + rng.below(spread), 568 + rng.below(spread)))
+  }
+
+  sizes
+}
+
+const controls = "button, input"
+
+// Swipes to one end of the page, and returns which of the controls were wholly in sight on the way.
+fn Phone.swipe_to_end(self, is_scrolling_down: Bool) -> List<Bool> {
+  var boxes = @tab.bounding_boxes(css(controls))
+  var seen = boxes.map(box => @shows(box))
+  loop {
+    @swipe(is_scrolling_down)
+    before = replace(edit boxes, @tab.bounding_boxes(css(controls)))
+    if boxes == before { return seen }
+    for i, box in boxes { seen[i] = seen[i] or @shows(box) }
+
+    // Beside the controls, the paper stays in sight.
+    expect @width <= @height or @shows_paper()
+  }
+}
+
+type Scene = playing | watching | finished | reworking
+
+test "on any touch screen, the whole paper shows, and swiping brings every control into sight" {
+  set_time_limit(120s)
+  (scene, is_upright) = (each(Scene.all), each(true, false))
+  var phone = open_phone(rough_link, 320, 568)
+  tab = phone.tab
+  wait(12s)
+  if scene != :watching { tab.click("Work on this") }
+  if scene == :playing { tab.click("Undo") }
+  if scene == :reworking {
+    tab.click("Rework flick 5")
+    set_sliders(tab, 15, -110, 58)
+    wait(1s)
+  }
+
+  for (across, down) in screens(Int(scene)) {
+    (width, height) = if is_upright { (across, down) } else { (down, across) }
+    tab.resize(width, height)
+    (phone.width, phone.height) = (F64(width), F64(height))
+    tab.scroll_by(canvas(), 0.0, -5000.0)
+    expect phone.shows_paper()
+    expect not tab.overflows_horizontally(
+      css("html, .toolbar, footer, form, button:not(.row-link)")
+    )
+    expect not phone.swipe_to_end(true).has(false)
+  }
+}
+
+test "on a small phone, swipes get past a long list, and to the end of the help" {
+  set_time_limit(120s)
+  (width, height) = each((568, 320), (320, 568))
+  phone = open_phone("/", width, height)
+  flicks = List.filled(20, `{"place":50,"angle":0,"strength":5}`).join(",")
+  phone.tab.store(:local, "unfinished", "\{\"first\":[{flicks}]}")
+  phone.tab.reload()
+  wait(1s)
+  _ = phone.swipe_to_end(true)
+  phone.swipe_to("Help")
+  phone.tab.tap("Help")
+  phone.swipe_to("Back to the needle")
 }
