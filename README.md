@@ -54,6 +54,12 @@ The brief left these open:
 - A link holds up to 200 flicks and no score. The score is found by playing them. A longer turn can
   be a best, but Copy link refuses it, so that a link can't freeze a friend's page.
 
+### Screens and keys
+
+- On every screen from 320 × 568 up, held either way, the whole paper fits, and swiping up and down
+  reaches every button. A swipe on the paper never scrolls, so the paper leaves room beside it when
+  the screen is sideways, and above or below it when it's upright.
+
 ### Reworking a turn
 
 4. **However a turn was changed, its ink, score and rotation are exactly those of its listed flicks
@@ -200,6 +206,8 @@ Only a bug could fail these, so each is a panic.
   and flicks, handing in each complete turn, marking the right turns as borrowed, and which presses
   catch the needle. It also includes that Undo, Redo and a reload leave a caught needle at rest, and
   a borrowed turn borrowed. A saved area to beat is taken on trust.
+- That the paper fits and swipes reach every control, on touch screens of chosen and random sizes.
+  Those are emulated in Chromium, and no real phone has been tried.
 - One script in site/test/ drags with the right and middle buttons, which neither flick nor catch,
   and loses a release. The other reworks a turn of 200 flicks.
 

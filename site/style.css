@@ -42,7 +42,7 @@ button:not(.primary, .plain, [role="tab"], :disabled):hover { background: var(--
 
 .desk { grid-area: desk; position: sticky; top: 0.5rem; align-self: start }
 .desk [role="tabpanel"] { position: relative; container-type: inline-size; margin: 0; padding: 0 }
-.toolbar { display: flex; gap: 0.4rem }
+.toolbar { display: flex; flex-wrap: wrap; gap: 0.3rem }
 .toolbar > button { flex: auto; gap: 0.25rem; padding-inline: 0.25rem; font-size: 0.8rem }
 .panel { grid-area: panel; display: grid; grid-template-columns: 100%; gap: 1rem; align-content: start }
 
@@ -54,8 +54,8 @@ button:not(.primary, .plain, [role="tab"], :disabled):hover { background: var(--
 
 .notice h2 { display: flex; gap: 0.5rem; margin: 0 0 0.2rem; font: 600 1.25rem / 1.3 var(--font-heading); color: var(--paper) }
 .notice p { margin: 0; font-size: 0.82rem; color: var(--quiet) }
-.notice footer { display: flex; gap: 0.4rem; margin-top: 0.6rem }
-.notice button { flex: 1 }
+.notice footer { display: flex; flex-wrap: wrap; gap: 0.4rem; margin-top: 0.6rem }
+.notice button { flex: 1; padding-inline: 0.3rem }
 
 dialog, .toast { --border: var(--line); border-color: var(--line); background: var(--raised) }
 dialog { width: 38rem }
@@ -76,13 +76,11 @@ dialog :is(p, li) { color: inherit }
 
 @media (max-width: 40rem), (orientation: portrait) {
   main {
-    grid-template: "header" "picker" "desk" "panel" / minmax(0, 38rem);
-    gap: 0.5rem;
-    align-content: start;
-    padding: 0.75rem 0.6rem 2rem;
+    grid-template-columns: minmax(0, calc(100dvh - 4.75rem)) minmax(18.75rem, 1fr);
+    gap: 0.5rem 0.6rem;
+    padding: 0.75rem 0.6rem 0.5rem;
   }
 
-  .desk { position: static }
   main > header h1 { font-size: 1.5rem }
   main > header p { font-size: 0.82rem }
 
@@ -91,4 +89,22 @@ dialog :is(p, li) { color: inherit }
 
   /* A result has to be seen without scrolling past the rest of the panel. */
   .notice { order: -1 }
+}
+
+/* Long advice mustn't push the paper off the top of a short screen. */
+@media (max-height: 30rem) {
+  #advice { font-size: 0.85rem; line-height: 1.15 }
+}
+
+/* With no room for a column beside the paper, the rest goes above and below it. A swipe on the paper
+   never scrolls, so it has to leave some of the screen free. */
+@media (max-width: 35rem), (orientation: portrait) {
+  main {
+    grid-template: "header" "picker" "desk" "panel" / minmax(0, 38rem);
+    align-content: start;
+    padding-bottom: 2rem;
+  }
+
+  .desk { position: static }
+  .desk [role="tabpanel"] { max-width: max(15rem, 100svh - 13rem); margin-inline: auto }
 }

@@ -21,7 +21,7 @@ circle { fill: none; stroke-width: 4 }
 path { fill: var(--paper) }
 .complete .swept { stroke: var(--brass) }
 
-@media (max-width: 30rem) {
+@media (max-width: 30rem), (max-width: 40rem) and (orientation: landscape) {
   .gauges { grid-template-columns: 3rem 1fr 1fr; gap: 0.6rem }
   .figure b { font-size: 1.5rem }
   .figure span, dd { font-size: 0.72rem }

@@ -64,7 +64,7 @@ b { font-size: 0.8rem; color: var(--paper) }
 
 .bar { height: 4px; margin: 0.15rem 0.1rem; border-radius: 2px; background: var(--line) }
 .bar span { display: block; height: 100%; border-radius: inherit; background: var(--wet-ink) }
-.gap { font-size: 0.7rem; white-space: nowrap }
+.gap { margin-inline: -0.3rem; font-size: 0.7rem; white-space: nowrap }
 .over .bar span { background: var(--red) }
 .over .gap { color: var(--red) }
 
