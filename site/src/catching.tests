@@ -1,6 +1,6 @@
 import test_tabs { BrowserTab, css, open_tab, wait }
 import ./helpers {
-  best, canvas, dial, gauges, in_pixels, listed, point, set_sliders, tab_with_saved, text_of,
+  best, canvas, dial, gauges, in_pixels, listed, opening, point, set_sliders, tab_with_saved, text_of,
 }
 import ./rules/helpers as rules { flicks_of }
 
@@ -35,8 +35,6 @@ fn tab_in_the_last_swing() -> BrowserTab {
   tab.click("Flick")
   tab
 }
-
-const opening = "132°|17,053|cells, in 5 flicks"
 
 fn catch_between(tab: BrowserTab, least: Int, most: Int) {
   for _ in 0..100 {

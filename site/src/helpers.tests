@@ -90,6 +90,9 @@ pub fn replace_flick(tab: BrowserTab, number: Int, place: Int, angle: Int, stren
 // The degrees, the cells and the number of flicks that the gauges show.
 pub fn gauges(tab: BrowserTab) -> Text { text_of(tab, "#turned, #area, #flicks") }
 
+// What they show after the first five flicks of `rough_turn`.
+pub const opening = "132°|17,053|cells, in 5 flicks"
+
 pub fn best(tab: BrowserTab) -> Text { text_of(tab, "#yardstick-best .cells") }
 
 // Opens the page with these flicks saved on the first sheet. That's quicker than dialing them.

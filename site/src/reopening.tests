@@ -1,0 +1,61 @@
+import test_tabs { BrowserTab, css, open_tab, wait }
+import ./helpers {
+  best, dial, gauges, opening, play, point, rough_turn, set_sliders, sheet, text_of,
+}
+
+with test_tabs
+
+fn press_a_corner(tab: BrowserTab) {
+  point(tab, -245.0, -245.0)
+  tab.pointer_down()
+  tab.pointer_up()
+}
+
+test "a turn reopens at rest, and neither a press nor S changes it" {
+  set_time_limit(120s)
+  tab = open_tab("/")
+  play(tab, rough_turn[..5])
+  for _ in 0..2 {
+    tab.reload()
+    expect gauges(tab) == opening
+    press_a_corner(tab)
+    tab.press("s")
+    wait(2s)
+    expect gauges(tab) == opening and tab.count(css(".caught")) == 0
+  }
+
+  tab.click("Undo")
+  expect gauges(tab) == "125°|16,884|cells, in 4 flicks"
+}
+
+test "a borrowed turn reopens at rest, and so does another sheet's on the first visit" {
+  tab = open_tab("/")
+  tab.set_frame_rate(10)
+  tab.click("Work on this: Computer")
+  tab.click(sheet("Gate"))
+  dial(tab, 20, -90, 55)
+  tab.reload()
+  press_a_corner(tab)
+  expect text_of(tab, ".stamp b") == "16,097" and best(tab) == ""
+  expect text_of(tab, "#borrowed").ends_with("unless it ends under 16,097 cells.")
+  tab.click(sheet("Gate"))
+  press_a_corner(tab)
+  expect gauges(tab) == "34°|6,743|cells, in 1 flick"
+}
+
+test "a turn that's reloaded in its last glide is at once complete, and the best" {
+  set_time_limit(120s)
+  tab = open_tab("/")
+  play(tab, rough_turn[..5])
+  set_sliders(tab, 15, -110, 55)
+  tab.click("Flick")
+  wait(300ms)
+  expect best(tab) == ""
+  tab.reload()
+  expect gauges(tab) == "184°|18,876|cells, in 6 flicks" and best(tab) == "18,876"
+  expect text_of(tab, "#against-best") == "It's your best on this sheet so far."
+
+  // Like any complete turn of the player's own, it's then kept only as a best.
+  tab.reload()
+  expect text_of(tab, "#area") == "0" and best(tab) == "18,876"
+}
