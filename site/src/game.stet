@@ -8,6 +8,7 @@ import ./rules/flick { Flick }
 import ./rules/rework { Change }
 import ./rules/score { Bests }
 import ./rules/sheets { Sheet }
+import ./rules/vector { Vector }
 import ./sound
 
 // Each step back keeps a whole sheet of cells.
@@ -18,6 +19,30 @@ pub data Choice { at: Int, tap: Flick, before: Attempt }
 
 // `dropped` counts the flicks that the latest step dropped.
 data Work { attempt: Attempt, history: History<Attempt>, choice: Choice? = none, dropped: Int = 0 }
+
+// Makes saved flicks again, each as a step of Undo.
+fn Work.reopen(pins: [Vector], flicks: [Flick], borrowed_area: Int?) -> Work {
+  // It's the turn that was saved, and there's no glide left in it for a press to catch.
+  claim if attempt.is_playable(pins, flicks) { result.attempt.flicks == flicks }
+  claim identical(result.attempt.pins, pins) and result.attempt.borrowed_area == borrowed_area
+  claim result.attempt.is_resting()
+
+  var so_far = Work {
+    attempt: Attempt(pins, borrowed_area: borrowed_area),
+    history: History.new(max_steps: most_undos),
+  }
+
+  for at, tap in flicks {
+    invariant identical(so_far.attempt.pins, pins)
+    invariant if attempt.is_playable(pins, flicks) { so_far.attempt.flicks == flicks[..at] }
+
+    so_far.attempt.settle()
+    _ = so_far.flick(tap)
+  }
+
+  if so_far.attempt.launches.last() is some(launch) and launch.is_caught { so_far.attempt.settle() }
+  so_far
+}
 
 // Returns false if the flick is refused, and then there's no step to undo.
 fn Work.flick(edit self, tap: Flick) -> Bool {
@@ -84,23 +109,10 @@ pub live can_undo = @work.history.can_undo()
 pub live can_redo = @work.history.can_redo()
 pub live is_clean = @current.flicks.is_empty() and @current.borrowed_area is none
 
-// Makes a sheet's saved flicks again. The last is left to glide, so that a turn which it completes
-// is finished like any other. But a needle that was caught stays where it was caught.
 fn resumed(on: Sheet, turns: Map<Text, List<Flick>>, borrowed: Map<Text, Loan>) -> Work {
   own: List<Flick> = turns.get(on.name) else []
   loan: read Loan? = if own.is_empty() { borrowed.get(on.name) } else { none }
-  var so_far = Work {
-    attempt: Attempt(on.pins(), borrowed_area: loan?.area),
-    history: History.new(max_steps: most_undos),
-  }
-
-  for tap in loan?.flicks else own {
-    so_far.attempt.settle()
-    _ = so_far.flick(tap)
-  }
-
-  if so_far.attempt.launches.last() is some(launch) and launch.is_caught { so_far.attempt.settle() }
-  so_far
+  Work.reopen(on.pins(), loan?.flicks else own, loan?.area)
 }
 
 // Only a change is saved, so a tab that just looks at a sheet can't erase another tab's turn.

@@ -1,7 +1,12 @@
+import json
+import random
 import test_tabs { BrowserTab, css, open_tab, wait }
 import ./helpers {
   best, dial, gauges, opening, play, point, rough_turn, set_sliders, sheet, text_of,
 }
+import ./rules/attempt { Attempt }
+import ./rules/flick { Flick }
+import ./rules/sheets { Sheet }
 
 with test_tabs
 
@@ -58,4 +63,39 @@ test "a turn that's reloaded in its last glide is at once complete, and the best
   // Like any complete turn of the player's own, it's then kept only as a best.
   tab.reload()
   expect text_of(tab, "#area") == "0" and best(tab) == "18,876"
+}
+
+test "no press, Undo or Redo changes a flick of any saved turn, on any sheet" {
+  set_time_limit(120s)
+  on = each(Sheet.all)
+  var rng = random.new(Int(on))
+  flicks = List.filled_by(3, _ => Flick {
+    place: rng.below(101),
+    angle: rng.below(361) - 180,
+    strength: 10 + rng.below(30),
+    caught_after: if rng.below(4) == 0 { rng.below(20) } else { none },
+  })
+
+  tab = open_tab("/")
+  tab.set_frame_rate(10)
+  if each(true, false) {
+    tab.store(:local, "unfinished", "\{\"{on.name}\":{json.encode(flicks)}}")
+  } else {
+    tab.store(:local, "borrowed", "\{\"{on.name}\":\{\"area\":1,\"flicks\":{json.encode(flicks)}}}")
+  }
+
+  tab.reload()
+  tab.click(sheet(on.title))
+  for (key, count) in [("s", 3), ("u", 2), ("u", 1), ("r", 2), ("r", 3)] {
+    tab.press(key)
+    press_a_corner(tab)
+    expect text_of(tab, "#area")
+      == Attempt.replay(on.pins(), flicks[..count]).blot.area.with_commas()
+  }
+
+  // A press on the needle begins a pull.
+  center = Attempt.replay(on.pins(), flicks).needle().center()
+  point(tab, center.x - 250.0, center.y - 250.0)
+  tab.pointer_down()
+  expect tab.count(css(".pulling")) == 1
 }
