@@ -41,9 +41,9 @@ The brief left these open:
   are the exact areas, so following one perfectly would stain 1 or 2% more than it.
 - Finishing earns a star, with a second for beating the circle and a third for the triangle.
 - Undo is free, and goes back up to 100 steps. Watching a replay never sets a best.
-- Bests are kept in the browser, and so is each sheet's unfinished turn, whose last flick glides
-  again when it's reopened, unless it was caught. Undo then goes back through its flicks, but not to
-  an earlier turn. If two tabs play the same sheet, the turn that was changed last is kept.
+- Bests are kept in the browser, and so is each sheet's unfinished turn. When it's reopened, Undo
+  goes back through its flicks, but not to an earlier turn. If two tabs play the same sheet, the turn
+  that was changed last is kept.
 - Saved bests are played again when they're read. A wrong area is corrected, and flicks that aren't
   a whole turn on their sheet count as no best. So a change to the physics or the pins drops any
   best that no longer finishes, and the next save erases it.
@@ -53,6 +53,13 @@ The brief left these open:
   as when the browser's menu opens, is called off.
 - A link holds up to 200 flicks and no score. The score is found by playing them. A longer turn can
   be a best, but Copy link refuses it, so that a link can't freeze a friend's page.
+
+### Saving and reopening
+
+- **Reopening a turn never changes a flick that had ended.** A saved turn reopens at rest, where its
+  last flick ended or was caught, so a press on the needle begins a pull.
+- If the page was closed in mid-glide, that flick has run to its end. A turn that it completes gets
+  its result and any best when its sheet is next opened.
 
 ### Screens and keys
 
@@ -107,16 +114,17 @@ The ticket left these open:
 - A flick that's aimed is a new one, and is forecast and made with its whole glide, even when it
   replaces a caught flick. A change shows no glide, so it can't be caught. Pressing Replace without
   aiming leaves the flick as it was, with its catch.
-- A flick that glides again, after a reload, Undo or Redo, can be caught like any other.
+- A flick that's left in mid-glide, by Undo or a change of sheet, goes on gliding when the player
+  comes back to it without a reload, and can be caught like any other.
 - A page from before catching, such as one in a tab that was left open, reads each flick without its
   catch and refuses a link that has one. If it saves, it erases those catches, and any best that
   needed one.
 
 ## What's proved
 
-The proofs cover the rules, in site/src/rules/. The physics and the page are only tested, and the
-page includes Undo, Redo, reloads, what's drawn, and when each rule is used. The proofs don't rule
-out a panic, such as one from the checks below.
+The proofs cover the rules, in site/src/rules/, and `Work.reopen` in game.stet. The physics and the
+rest of the page are only tested, and that includes Undo, Redo, saving, what's drawn, and when each
+rule is used. The proofs don't rule out a panic, such as one from the checks below.
 
 Ink:
 
@@ -150,8 +158,9 @@ Catching:
 
 - A catch is refused exactly when the needle is at rest, and then changes nothing. Any other leaves
   the needle at rest where it was, with the same ink and rotation.
-- A needle at rest doesn't move or stain until it's flicked. That doesn't cover a reload, after
-  which an uncaught last flick glides again, and a press can cut it short.
+- A needle at rest doesn't move or stain until it's flicked.
+- A turn that's made again from its saved flicks has just those flicks, and is at rest, so a catch
+  can't change it. Finding the right saved flicks, its steps of Undo and its best are only tested.
 - A catch changes only the last flick, and not its place, angle or strength, or whether it's blocked.
 - Once a flick has come to rest, the list marks it as caught exactly when a catch cut its glide short.
 - In a turn with no catch, every flick glides to its end. That the glides and the ink are the same

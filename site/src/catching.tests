@@ -1,6 +1,7 @@
 import test_tabs { BrowserTab, css, open_tab, wait }
 import ./helpers {
-  best, canvas, dial, gauges, in_pixels, listed, opening, point, set_sliders, tab_with_saved, text_of,
+  best, canvas, dial, gauges, in_pixels, listed, opening, point, set_sliders, tab_with_saved,
+  text_of,
 }
 import ./rules/helpers as rules { flicks_of }
 
@@ -210,10 +211,12 @@ test "Replace with no new aim keeps a catch, and no other flick inherits it" {
   expect listed(tab, "Cells") == ["241", "caught 9", "41"]
 }
 
-test "a borrowed turn that's caught as it glides again is saved so, and stays borrowed" {
+test "a borrowed turn whose new flick is caught is saved so, and stays borrowed" {
   tab = open_tab("/")
   tab.click("Work on this: Computer")
-  tab.reload()
+  for key in ["p", "x"] { tab.press(key) }
+  set_sliders(tab, 20, 72, 45)
+  tab.click("Flick")
   wait(200ms)
   tab.press("s")
   caught = gauges(tab)

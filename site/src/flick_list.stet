@@ -74,6 +74,13 @@ pub view FlickList() {
     show_row(@rows.size - 1)
   }
 
+  task show_where_the_turn_left_off {
+    restart on game.sheet
+
+    await next_draw()
+    show_row(@rows.size - 1)
+  }
+
   <data_table.Table
     table={@table}
     label="Flicks"

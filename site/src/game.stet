@@ -36,11 +36,10 @@ fn Work.reopen(pins: [Vector], flicks: [Flick], borrowed_area: Int?) -> Work {
     invariant identical(so_far.attempt.pins, pins)
     invariant if attempt.is_playable(pins, flicks) { so_far.attempt.flicks == flicks[..at] }
 
-    so_far.attempt.settle()
     _ = so_far.flick(tap)
+    so_far.attempt.settle()
   }
 
-  if so_far.attempt.launches.last() is some(launch) and launch.is_caught { so_far.attempt.settle() }
   so_far
 }
 
@@ -131,9 +130,14 @@ fn save_progress() {
 pub fn choose(chosen: Sheet) {
   call_off()
   @put_aside[@sheet] = @work
+  is_first_visit = not @put_aside.has(chosen)
   @work = @put_aside.swap_remove(chosen) else resumed(chosen, @unfinished.value, @loans.value)
   @sheet = chosen
+  if is_first_visit { finish_if_complete() }
 }
+
+// A page that's closed during a turn's last glide leaves that turn to be finished as it reopens.
+task finish_on_opening { finish_if_complete() }
 
 pub fn flick(tap: Flick) {
   if not @work.flick(tap) { return }
@@ -190,13 +194,16 @@ task glide {
     (now, seconds) = await frames.next(last_frame)
     last_frame = now
     sound.knock(@work.attempt.advance(seconds))
-    if @current.is_complete() {
-      finish(@sheet, @current)
-
-      // A borrowed turn stays as it was saved, and may only have been reopened here.
-      if @current.borrowed_area is none { save_progress() }
-    }
+    finish_if_complete()
   }
+}
+
+fn finish_if_complete() {
+  if not @current.is_complete() { return }
+  finish(@sheet, @current)
+
+  // A borrowed turn stays as it was saved, and may only have been reopened here.
+  if @current.borrowed_area is none { save_progress() }
 }
 
 fn finish(played: Sheet, turn: Attempt) {

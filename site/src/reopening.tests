@@ -2,10 +2,12 @@ import json
 import random
 import test_tabs { BrowserTab, css, open_tab, wait }
 import ./helpers {
-  best, dial, gauges, opening, play, point, rough_turn, set_sliders, sheet, text_of,
+  best, dial, gauges, opening, play, point, rough_turn, set_sliders, sheet, tab_with_saved, text_of,
 }
 import ./rules/attempt { Attempt }
+import ./rules/computer
 import ./rules/flick { Flick }
+import ./rules/notation { Turn }
 import ./rules/sheets { Sheet }
 
 with test_tabs
@@ -98,4 +100,30 @@ test "no press, Undo or Redo changes a flick of any saved turn, on any sheet" {
   point(tab, center.x - 250.0, center.y - 250.0)
   tab.pointer_down()
   expect tab.count(css(".pulling")) == 1
+}
+
+test "a saved turn that's complete sets its best on any sheet, even when a link opens the page" {
+  tab = open_tab("/")
+  tab.set_frame_rate(10)
+  turns = Map.of([Sheet.first, Sheet.gate], on => ("{on.name}", computer.turn(on)))
+  tab.store(:local, "unfinished", json.encode(turns))
+  tab.visit("/?turn={notation.write(Turn { sheet: :gate, flicks: computer.turn(:gate) })}")
+  expect tab.count(css("[role=tab] [aria-label='3 of 3 stars']")) == 2 and best(tab) == "16,590"
+  tab.click(sheet("Trio"))
+  expect text_of(tab, ".stamp b") == "16,097" and best(tab) == "16,097"
+}
+
+test "coming back to a complete turn doesn't erase what another tab has saved since" {
+  one = tab_with_saved(computer.turn(:first))
+  other = open_tab("/")
+  dial(other, 50, 0, 50)
+  for title in ["Gate", "Trio"] { one.click(sheet(title)) }
+  other.reload()
+  expect text_of(other, "#area") == "313"
+}
+
+test "a long turn reopens with its last flick in sight in the list" {
+  tab = tab_with_saved(List.filled(20, Flick { place: 50, angle: 0, strength: 5 }))
+  newest = tab.bounding_box(css("#flick-list td[data-label=Flick]", text: "20"))
+  expect newest.overlaps(tab.bounding_box(css("#flick-list")))
 }
