@@ -1,5 +1,6 @@
-import test_tabs { BrowserTab, css, open_tab }
-import ./helpers { dial, gauges, text_of }
+import random
+import test_tabs { BrowserTab, css, open_tab, wait }
+import ./helpers { dial, gauges, sheet, text_of }
 
 with test_tabs
 
@@ -23,4 +24,46 @@ test "a turn that can't be saved gets one warning, until a save works" {
   expect warnings(tab).is_empty()
   tab.reload()
   expect gauges(tab) == "110°|15,542|cells, in 3 flicks" and warnings(tab).is_empty()
+}
+
+// The turns on two of the sheets, and whether each is borrowed.
+fn turns(tab: BrowserTab) -> List<Text> {
+  ["Gate", "Trio"].map(title => {
+    tab.click(sheet(title))
+    text_of(tab, "#area, #flicks, #borrowed")
+  })
+}
+
+// Changes the turn in one of the ways that a player can.
+fn take_a_step(tab: BrowserTab, way: Int) {
+  match way {
+    0 if tab.is_enabled("Undo") => tab.press("u")
+    1 if tab.is_enabled("Redo") => tab.press("r")
+    2 if tab.is_enabled("Clean sheet") => tab.press("c")
+    _ if tab.is_visible("Try again") => for key in ["p", "x"] { tab.press(key) }
+    3 => tab.click("Work on this: Computer")
+    4 => for key in ["f", "s"] { tab.press(key) }
+    else => tab.press("f")
+  }
+
+  wait(2s)
+}
+
+test "after any step, either the player is warned or leaving would lose no turn" {
+  set_time_limit(120s)
+  var rng = random.new(each(0..3))
+  (tab, later) = (open_tab("/"), open_tab("/"))
+  tab.set_frame_rate(4)
+  tab.type("Strength", "20")
+  for is_full in [true, true, false, true, false, true, true, true, false] {
+    tab.click(sheet(if rng.below(2) == 0 { "Trio" } else { "Gate" }))
+    tab.set_storage_full(is_full)
+    take_a_step(tab, rng.below(8))
+    if warnings(tab).is_empty() {
+      later.reload()
+      expect turns(later) == turns(tab)
+    } else {
+      expect is_full and warnings(tab) == [warning]
+    }
+  }
 }
