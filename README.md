@@ -60,6 +60,11 @@ The brief left these open:
   last flick ended or was caught, so a press on the needle begins a pull.
 - If the page was closed in mid-glide, that flick has run to its end. A turn that it completes gets
   its result and any best when its sheet is next opened.
+- **The player is told whenever their turn couldn't be saved.** One warning, at the top of the
+  controls, says that it will be lost on leaving. It stays on every sheet until a save works, which
+  saves them all, and it comes back if a later one fails. If another tab has saved meanwhile, this
+  one can't save again until it's reloaded, and the warning stays.
+- A best that can't be saved has a notice of its own, which can be dismissed.
 
 ### Screens and keys
 
@@ -211,7 +216,7 @@ Only a bug could fail these, so each is a panic.
 - That the outline encloses as many cells as were counted.
 - That the text which is saved for the bests can be decoded again.
 - The page: gestures, the figures and drawings that it shows, Undo and Redo, saving bests and
-  unfinished or borrowed turns, replays and links. That includes its giving the rules the right sheet
+  unfinished or borrowed turns, warning when that fails, replays and links. That includes its giving the rules the right sheet
   and flicks, handing in each complete turn, marking the right turns as borrowed, and which presses
   catch the needle. It also includes that Undo, Redo and a reload leave a caught needle at rest, and
   a borrowed turn borrowed. A saved area to beat is taken on trust.
@@ -239,4 +244,4 @@ fails if that happens to the computer's turns, which came from a random search t
 The page uses Stet's look, icons, tabs, dialog, toasts, tooltips, shortcuts, extra/undo and, for the
 list of flicks, extra/data_table. The shapes to beat are four picture buttons, and not a table. It
 leaves out extra/gestures, which reports pans and pinches where a pull needs the place that was
-pressed.
+pressed. The warning that a turn can't be saved isn't a toast, which would cover a phone's paper.

@@ -44,7 +44,23 @@ button:not(.primary, .plain, [role="tab"], :disabled):hover { background: var(--
 .desk [role="tabpanel"] { position: relative; container-type: inline-size; margin: 0; padding: 0 }
 .toolbar { display: flex; flex-wrap: wrap; gap: 0.3rem }
 .toolbar > button { flex: auto; gap: 0.25rem; padding-inline: 0.25rem; font-size: 0.8rem }
-.panel { grid-area: panel; display: grid; grid-template-columns: 100%; gap: 1rem; align-content: start }
+.panel { grid-area: panel; display: flex; flex-direction: column; gap: 1rem }
+
+/* This stays in sight as the page scrolls, but can't leave the panel, so it never covers the paper. */
+#unsaved {
+  position: sticky;
+  top: 0;
+  z-index: 10;
+  order: -2;
+  margin: 0;
+  padding: 0.4rem 0.7rem;
+  border: 1px solid var(--red);
+  border-radius: 0.4rem;
+  font-size: 0.82rem;
+  line-height: 1.3;
+  background: var(--raised);
+  color: var(--red);
+}
 
 .notice {
   padding: 0.7rem 0.9rem 0.8rem;

@@ -106,6 +106,7 @@ view Page() {
       <p id="advice" role="status" class.reworking={game.choice is not none}>{@advice}</p>
     </div>
     <div class="panel">
+      if game.is_unsaved { <SaveWarning/> }
       <Gauges
         shown={replay.shown}
         forecast={if game.choice is none { hand.forecast } else { none }}
@@ -129,6 +130,12 @@ view Page() {
     <toasts.ToastList/>
     <tooltips.Tooltips/>
   </main>
+}
+
+view SaveWarning() {
+  <p id="unsaved" role="alert" on.mount={Window.scroll_into_view("unsaved")}>
+    "Your turn can't be saved in this browser, and will be lost when you leave."
+  </p>
 }
 
 view Toolbar() {

@@ -68,8 +68,7 @@ fn Work.put(edit self, take next: Attempt, dropped: Int = 0) {
   (@choice, @dropped) = (none, dropped)
 }
 
-// The flicks of each sheet's unfinished turn, by the sheet's name. A failure to save them isn't
-// announced, since the notice would come back at every flick.
+// The flicks of each sheet's unfinished turn, by the sheet's name.
 live unfinished = storage.slot("unfinished", Map<Text, List<Flick>>(), shows_notice: false)
 
 // `area` is that of the turn that was borrowed, and `flicks` are what the player has made of it.
@@ -79,6 +78,10 @@ Loan is Json
 // A borrowed turn is kept here, even when it's complete, and never among the unfinished. So neither
 // a failed save nor an older version of the page can take it for the player's own.
 live loans = storage.slot("borrowed", Map<Text, Loan>(), shows_notice: false)
+
+// The page warns of this itself, since a slot's notice would cover the paper at every flick. A slot
+// keeps what it couldn't save and includes it in its next save, so this speaks for every sheet.
+pub live is_unsaved = @unfinished.has_failed or @loans.has_failed
 
 pub var sheet = Sheet.first
 var work = resumed(Sheet.first, @unfinished.value, @loans.value)
@@ -207,6 +210,7 @@ fn finish_if_complete() {
 }
 
 fn finish(played: Sheet, turn: Attempt) {
-  @saved.change(it => it.offer(played, turn))
+  // Even a save that changes nothing can fail, and its notice is meant for a best.
+  if turn.counts_for_player() { @saved.change(it => it.offer(played, turn)) }
   sound.chime()
 }

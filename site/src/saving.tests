@@ -1,6 +1,6 @@
 import random
 import test_tabs { BrowserTab, css, open_tab, wait }
-import ./helpers { dial, gauges, sheet, text_of }
+import ./helpers { canvas, dial, gauges, replace_flick, sheet, text_of }
 
 with test_tabs
 
@@ -66,4 +66,46 @@ test "after any step, either the player is warned or leaving would lose no turn"
       expect is_full and warnings(tab) == [warning]
     }
   }
+}
+
+test "the warning stays in sight wherever the page is scrolled, and never covers the paper" {
+  (width, height) = each((320, 568), (568, 320), (600, 620), (1280, 800))
+  tab = open_tab("/")
+  tab.resize(width, height)
+  tab.set_frame_rate(4)
+  tab.set_storage_full(true)
+  tab.press("f")
+  for _ in 0..4 {
+    (box, paper) = (tab.bounding_box(css("#unsaved")), tab.bounding_box(canvas()))
+    expect box.y > -1.0 and box.y + box.height < F64(height) + 1.0 and not box.overlaps(paper)
+    tab.scroll_by(css("#unsaved"), 0.0, 250.0)
+  }
+}
+
+test "the warning doesn't come up afresh at each flick, but does after a save has worked" {
+  tab = open_tab("/")
+  tab.resize(320, 568)
+  tab.set_frame_rate(4)
+
+  // On this screen, the page has to scroll to show a new warning.
+  for (is_full, is_announced) in [(true, true), (true, false), (false, false), (true, true)] {
+    tab.scroll_by(canvas(), 0.0, -1000.0)
+    tab.set_storage_full(is_full)
+    tab.press("f")
+    wait(2s)
+    expect (tab.bounding_box(css("html")).y < 0.0) == is_announced
+  }
+}
+
+test "reworking a complete borrowed turn that can't be saved brings up no second warning" {
+  tab = open_tab("/")
+  tab.set_storage_full(true)
+  tab.click("Work on this: Computer")
+  replace_flick(tab, 7, 20, 73, 45)
+  expect text_of(tab, ".stamp b") == "16,099" and warnings(tab) == [warning]
+
+  // A best that can't be saved does have a notice of its own.
+  tab.click("Undo")
+  replace_flick(tab, 1, 81, -39, 46)
+  expect warnings(tab).size == 2
 }
