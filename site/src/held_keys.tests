@@ -1,0 +1,37 @@
+import test_tabs { BrowserTab, open_tab, wait }
+import ./helpers { gauges, play, rough_turn, set_sliders }
+
+with test_tabs
+
+// Holds a key for three seconds while it repeats, and then waits for the needle to rest.
+fn hold(tab: BrowserTab, key: Str) {
+  tab.key_down(key)
+  for _ in 0..12 {
+    wait(250ms)
+    tab.key_repeat(key)
+  }
+
+  tab.key_up(key)
+  wait(2s)
+}
+
+test "holding F makes one change, and pressing it again makes a flick" {
+  set_time_limit(120s)
+  tab = open_tab("/")
+  play(tab, rough_turn[..5])
+  tab.click("Rework flick 4")
+  tab.type("Strength", "38")
+  hold(tab, "f")
+  expect gauges(tab) == "130°|16,831|cells, in 5 flicks"
+  tab.press("f")
+  wait(2s)
+  expect gauges(tab) == "144°|19,133|cells, in 6 flicks"
+}
+
+test "holding F makes one flick" {
+  tab = open_tab("/")
+  tab.set_frame_rate(10)
+  set_sliders(tab, 50, 0, 20)
+  hold(tab, "f")
+  expect gauges(tab) == "0°|219|cells, in 1 flick"
+}
