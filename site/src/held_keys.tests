@@ -1,5 +1,6 @@
-import test_tabs { BrowserTab, open_tab, wait }
-import ./helpers { gauges, play, rough_turn, set_sliders }
+import test_tabs { BrowserTab, css, open_tab, wait }
+import ./helpers { gauges, listed, play, rough_turn, set_sliders, tab_with_saved }
+import ./rules/helpers as rules { flicks_of }
 
 with test_tabs
 
@@ -34,4 +35,21 @@ test "holding F makes one flick" {
   set_sliders(tab, 50, 0, 20)
   hold(tab, "f")
   expect gauges(tab) == "0°|219|cells, in 1 flick"
+}
+
+// The flicks that a turn has after a key is used with the focus on Flick, or on Replace.
+fn strengths_after(key: Str, is_reworking: Bool, is_held: Bool = false) -> List<Text> {
+  tab = tab_with_saved(flicks_of("50.0.20_50.180.20"))
+  if is_reworking { tab.press("p") }
+  set_sliders(tab, 50, 0, 10)
+  tab.focus(css("form .primary"))
+  if is_held { hold(tab, key) } else { tab.press(key) }
+  listed(tab, "Strength")
+}
+
+test "no key that's held makes more flicks or changes than it does when it's pressed once" {
+  set_time_limit(120s)
+  (is_reworking, key) = (each(false, true), each("f", "enter", "space", "x"))
+  expect strengths_after(key, is_reworking, is_held: true)
+    == strengths_after(key, is_reworking, is_held: false)
 }
