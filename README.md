@@ -71,6 +71,8 @@ The brief left these open:
 - On every screen from 320 × 568 up, held either way, the whole paper fits, and swiping up and down
   reaches every button. A swipe on the paper never scrolls, so the paper leaves room beside it when
   the screen is sideways, and above or below it when it's upright.
+- One press of F makes one flick or one change, however long it's held. Two presses are two, so a
+  second one just after a change makes a flick as well, which one Undo removes.
 
 ### Reworking a turn
 

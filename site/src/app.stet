@@ -93,7 +93,10 @@ view Page() {
     on.pointerup={sound.wake()}
     on.keydown={
       sound.wake()
-      if @listener.press(event, commands) is some(command) { run(command) }
+      command = @listener.press(event, commands) else return
+
+      // A key that's held may step through flicks or Undo, but mustn't make flicks that nobody aimed.
+      if not (event.repeat and command == :flick) { run(command) }
     }
   >
     <Header/>
