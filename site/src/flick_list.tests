@@ -1,5 +1,5 @@
 import test_tabs { css, open_tab, wait }
-import ./helpers { canvas, dial, listed, play, rough_turn, text_of }
+import ./helpers { canvas, dial, listed, play, replace_flick, rough_turn, set_sliders, text_of }
 
 with test_tabs
 
@@ -14,6 +14,18 @@ test "the list has each flick, the cells that it added and the degrees after it"
   expect listed(tab, "Strength") == ["55%", "35%", "55%", "40%", "30%", "55%"]
   expect listed(tab, "Cells") == ["11,863", "2,263", "1,416", "1,342", "169", "1,823"]
   expect listed(tab, "Turned") == ["50°", "61°", "110°", "125°", "132°", "184°"]
+}
+
+test "the list and the forecast say which way the needle has turned" {
+  tab = open_tab("/")
+  play(tab, [(100, 90, 30)])
+  set_sliders(tab, 100, -90, 42)
+  expect text_of(tab, "#next-turned") == "→ 16° counterclockwise"
+  tab.click("Flick")
+  wait(2s)
+  expect listed(tab, "Turned") == ["17° clockwise", "16° counterclockwise"]
+  replace_flick(tab, 2, 100, -90, 30)
+  expect listed(tab, "Turned") == ["17° clockwise", "0°"]
 }
 
 test "the forecast and the list both call a flick into a pin blocked" {
