@@ -1,5 +1,9 @@
+import random
 import test_tabs { css, open_tab, wait }
 import ./helpers { canvas, dial, listed, play, replace_flick, rough_turn, set_sliders, text_of }
+import ./rules/attempt { Attempt }
+import ./rules/flick { Flick }
+import ./rules/sheets { Sheet }
 
 with test_tabs
 
@@ -26,6 +30,49 @@ test "the list and the forecast say which way the needle has turned" {
   expect listed(tab, "Turned") == ["17° clockwise", "16° counterclockwise"]
   replace_flick(tab, 2, 100, -90, 30)
   expect listed(tab, "Turned") == ["17° clockwise", "0°"]
+}
+
+// Reads a figure as a player would, into degrees clockwise.
+fn read_back(figure: Str) -> Int? {
+  (digits, way) = figure.replace("→ ", "").cut_text("°")
+  degrees = try digits.to_int()
+  match way else "" {
+    "" if degrees == 0 => 0
+    " clockwise" if degrees > 0 => degrees
+    " counterclockwise" if degrees > 0 => -degrees
+    else => none
+  }
+}
+
+fn degrees_after(flicks: [Flick]) -> Int {
+  Attempt.replay(Sheet.first.pins(), flicks).needle().heading / 1000
+}
+
+test "every figure in the list and the forecasts reads back as the needle's heading" {
+  set_time_limit(120s)
+  var rng = random.new(each(0..3))
+  tab = open_tab("/")
+  tab.set_frame_rate(4)
+  var flicks = List<Flick>()
+  for count in 0..6 {
+    tap = Flick { place: 100, angle: rng.below(361) - 180, strength: 1 + rng.below(40) }
+    is_change = count % 3 == 2
+    if is_change { tab.click("Rework flick 1") }
+    if is_change { flicks[0] = tap } else { flicks.push(tap) }
+    set_sliders(tab, tap.place, tap.angle, tap.strength)
+    wait(1s)
+    foreseen = text_of(tab, "#next-turned")
+    expect read_back(foreseen) == degrees_after(flicks)
+    if is_change {
+      expect text_of(tab, "#advice").ends_with(foreseen.replace("→", "at") + ".")
+    }
+
+    tab.press("f")
+    wait(2s)
+    for i, figure in listed(tab, "Turned") {
+      expect read_back(figure) == degrees_after(flicks[..=i])
+    }
+  }
 }
 
 test "the forecast and the list both call a flick into a pin blocked" {
