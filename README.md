@@ -82,6 +82,8 @@ The brief left these open:
 
 - The list gives each flick's place, angle and strength, the cells that it added and the net degrees
   after it. During a replay, it lists the replay's flicks.
+- Net degrees of 1° or more, in the list or a forecast, have a round arrow for clockwise or
+  counterclockwise, which a screen reader gets as the word. A flick's angle keeps its sign instead.
 - A flick is blocked if a pin or the edge keeps both ends from moving a whole cell. One with a
   strength under 5 wouldn't go that far on open paper, so it's never called blocked.
 - While the needle rests, any flick can be chosen, and then replaced, removed, or given a new flick

@@ -95,7 +95,7 @@ view Page() {
       sound.wake()
       command = @listener.press(event, commands) else return
 
-      // A key that's held may step through flicks or Undo, but mustn't make flicks that nobody aimed.
+      // A held key may go on stepping or undoing, but mustn't make flicks that nobody aimed.
       if not (event.repeat and command == :flick) { run(command) }
     }
   >

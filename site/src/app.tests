@@ -62,7 +62,8 @@ test "a pull forecasts the turn and the ink, and letting go gives just that" {
 
   // 112½ cells round a radius of 133⅓ is 48.3°, whose two sectors are 9,375 cells. Their rim is
   // 569 cells long, and a cell that's partly crossed counts in full.
-  expect text_of(tab, "#next-turned") == "→ 48°" and text_of(tab, "#turned") == "0°"
+  expect text_of(tab, "#next-turned") == "→ 48° counterclockwise"
+    and text_of(tab, "#turned") == "0°"
   cost = text_of(tab, "#next-area")
   expect 9_375 <= (cost.replace(",", "").to_int() else 0) <= 9_375 + 569
   tint = tab.color_at(canvas(), in_pixels(tab, 70.0), in_pixels(tab, -40.0))

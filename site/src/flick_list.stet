@@ -3,11 +3,11 @@ import browser
 import fields
 import icons { Icon }
 import extra/data_table
+import ./degrees { Degrees }
 import ./game
 import ./hand
 import ./replay
 import ./rules/ledger
-import ./words
 
 data Row {
   number: Int,
@@ -15,7 +15,7 @@ data Row {
   angle: Int,
   strength: Int,
   cells: Int,
-  turned: Int,
+  rotation: Int,
   is_blocked: Bool,
   is_caught: Bool,
 }
@@ -32,7 +32,7 @@ fn row_of(number: Int, entry: ledger.Entry) -> Row {
     angle: entry.tap.angle,
     strength: entry.tap.strength,
     cells: entry.cells,
-    turned: words.degrees(entry.rotation),
+    rotation: entry.rotation,
     is_blocked: entry.is_blocked,
     is_caught: entry.is_caught,
   }
@@ -41,7 +41,7 @@ fn row_of(number: Int, entry: ledger.Entry) -> Row {
 // The order of the flicks is the turn, so no column sorts.
 live columns = [
   ("number", "Flick"), ("place", "Place"), ("angle", "Angle"), ("strength", "Strength"),
-  ("cells", "Cells"), ("turned", "Turned"),
+  ("cells", "Cells"), ("rotation", "Turned"),
 ].map(((field, label)) => data_table.column(field, label, sortable: false))
 
 // The keys can ask for a flick that's out of sight, or isn't there.
@@ -110,7 +110,7 @@ pub view FlickList() {
           if row.is_caught { <span class="caught">"caught "</span> }
           "{row.cells.with_commas()}"
         }
-        else => "{row.turned}°"
+        else => <Degrees rotation={row.rotation}/>
       }
     }
   </data_table.Table>

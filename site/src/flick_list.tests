@@ -1,6 +1,8 @@
 import random
 import test_tabs { css, open_tab, wait }
-import ./helpers { canvas, dial, listed, play, replace_flick, rough_turn, set_sliders, text_of }
+import ./helpers {
+  canvas, dial, listed, play, replace_flick, rough_turn, set_sliders, tab_after_rough_turn, text_of,
+}
 import ./rules/attempt { Attempt }
 import ./rules/flick { Flick }
 import ./rules/sheets { Sheet }
@@ -17,7 +19,7 @@ test "the list has each flick, the cells that it added and the degrees after it"
   expect listed(tab, "Angle") == ["-90°", "-170°", "120°", "10°", "-10°", "-110°"]
   expect listed(tab, "Strength") == ["55%", "35%", "55%", "40%", "30%", "55%"]
   expect listed(tab, "Cells") == ["11,863", "2,263", "1,416", "1,342", "169", "1,823"]
-  expect listed(tab, "Turned") == ["50°", "61°", "110°", "125°", "132°", "184°"]
+  expect listed(tab, "Turned") == [50, 61, 110, 125, 132, 184].map(count => "{count}° clockwise")
 }
 
 test "the list and the forecast say which way the needle has turned" {
@@ -30,6 +32,16 @@ test "the list and the forecast say which way the needle has turned" {
   expect listed(tab, "Turned") == ["17° clockwise", "16° counterclockwise"]
   replace_flick(tab, 2, 100, -90, 30)
   expect listed(tab, "Turned") == ["17° clockwise", "0°"]
+}
+
+test "on the smallest phone, each figure's arrow shows whole, and the two ways differ" {
+  tab = tab_after_rough_turn()
+  tab.resize(320, 568)
+  expect tab.count(css("#flick-list [title=clockwise] svg")) == 6
+  clockwise = tab.attribute(css("[aria-rowindex='2'] .way path:first-child"), "d")
+  expect not tab.overflows_horizontally(css("#flick-list :is(th, td:not(:first-child))"))
+  tab.click("Work on this: Computer")
+  expect tab.attribute(css("[aria-rowindex='2'] .way path:first-child"), "d") != clockwise
 }
 
 // Reads a figure as a player would, into degrees clockwise.

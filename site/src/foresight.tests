@@ -20,8 +20,9 @@ test "the forecast of a change is the whole turn, and it sets no best" {
   tab.click("Rework flick 4")
   expect forecast(tab) == "The paper is as it was before flick 4. Aim a flick to replace it."
   tab.type("Strength", "38")
-  expect forecast(tab) == "The turn would be complete, with 18,103 cells (773 fewer) at 183°."
-  expect text_of(tab, "#next-turned, #next-area") == "→ 183°|→ 18,103"
+  expect forecast(tab)
+    == "The turn would be complete, with 18,103 cells (773 fewer) at 183° clockwise."
+  expect text_of(tab, "#next-turned, #next-area") == "→ 183° clockwise|→ 18,103"
   tab.press("escape")
   expect text_of(tab, "#area, #next-area") == "18,876" and best(tab) == "18,876"
 }
@@ -31,7 +32,7 @@ test "it follows a switch from replacing to inserting, and says what would be dr
   tab.click("Rework flick 5")
   set_sliders(tab, 15, -110, 58)
   expect forecast(tab)
-    == "The turn would be complete, with 20,935 cells (2,059 more) at 184°. It would drop 1 flick."
+    == "The turn would be complete, with 20,935 cells (2,059 more) at 184° clockwise. It would drop 1 flick."
   tab.click("Insert before")
   expect forecast(tab).ends_with("It would drop 2 flicks.")
 }
@@ -42,7 +43,7 @@ test "it calls the flick that's being aimed blocked" {
   tab.click("Rework flick 3")
   tab.type("Strength", "40")
   expect forecast(tab)
-    == "This flick is blocked. The turn would be unfinished, with 22,522 cells (as now) at 113°."
+    == "This flick is blocked. The turn would be unfinished, with 22,522 cells (as now) at 113° counterclockwise."
 }
 
 test "its shape has the later flicks, from where the needle would then lie" {

@@ -1,4 +1,5 @@
 // How far the needle has turned, and how much it has stained.
+import ./degrees { Degrees }
 import ./rules/attempt { Attempt }
 import ./rules/needle { degree }
 import ./rules/prospect { Prospect }
@@ -13,9 +14,9 @@ pub view Gauges(shown: Attempt, forecast: Attempt?, whole_turn: Prospect?) {
       <dd class="figure">
         <b id="turned">"{words.degrees(shown.rotation())}°"</b>
         if forecast is some(after) {
-          <span id="next-turned">"→ {words.degrees(after.rotation())}°"</span>
+          <span id="next-turned">"→ "<Degrees rotation={after.rotation()}/></span>
         } else if whole_turn is some(turn) {
-          <span id="next-turned">"→ {words.degrees(turn.rotation)}°"</span>
+          <span id="next-turned">"→ "<Degrees rotation={turn.rotation}/></span>
         }
       </dd>
       <dd id="turning">{words.turning(shown)}</dd>

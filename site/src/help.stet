@@ -11,7 +11,10 @@ pub view Help(children: view(), on.close) {
     </p>
     <ul>
       <li>"Every cell of paper that the needle crosses is stained, and counts once."</li>
-      <li>"Turn either way. Any turning back is subtracted."</li>
+      <li>
+        "Turn either way. Any turning back is subtracted. In the list and the forecast, a round "
+        "arrow shows whether the degrees are clockwise or counterclockwise."
+      </li>
       <li>"You're done when the needle rests at least 180° round, and less than 190°."</li>
       <li>"The needle pivots against pins, and stops dead at the edge of the paper."</li>
     </ul>

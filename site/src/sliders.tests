@@ -8,7 +8,7 @@ with test_tabs
 test "the sliders forecast a flick and make it" {
   tab = open_tab("/")
   tab.type("Strength", "40")
-  expect text_of(tab, "#next-turned") == "→ 30°"
+  expect text_of(tab, "#next-turned") == "→ 30° counterclockwise"
   tab.press("escape")
   expect text_of(tab, "#next-turned") == ""
   dial(tab, 100, -90, 60)

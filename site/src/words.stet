@@ -7,13 +7,18 @@ import ./rules/score { Best }
 // This rounds down, so that 180° is never shown for a needle that's just short of it.
 pub fn degrees(rotation: Int) -> Int { rotation.abs() / degree }
 
+// A rotation that's shown as 0° has no direction.
+pub fn way(rotation: Int) -> Text? {
+  if degrees(rotation) == 0 { return none }
+  if rotation > 0 { "clockwise" } else { "counterclockwise" }
+}
+
 // Says which way the needle has turned, and how much backward rotation was subtracted.
 pub fn turning(shown: Attempt) -> Text {
   net = degrees(shown.rotation())
   back = degrees(min(shown.clockwise, shown.counterclockwise))
   if back > 0 { return "{net + back}° on, less {back}° back" }
-  if net == 0 { return "of 180°, either way" }
-  if shown.rotation() > 0 { "of 180°, clockwise" } else { "of 180°, counterclockwise" }
+  "of 180°, {way(shown.rotation()) else "either way"}"
 }
 
 const tips: List<Text> = [
@@ -82,7 +87,8 @@ pub fn outlook_of_change(after: Attempt, whole_turn: Prospect?, area: Int) -> Te
   var text: Text = if is_blocked(after) { "This flick is blocked. " } else { "" }
   turn = whole_turn else return text + "Working out the whole turn…"
   text.add("The turn would be {if turn.is_complete { "complete" } else { "unfinished" }}, ")
-  text.add("with {cells(turn.area)} ({difference(turn.area, area)}) at {degrees(turn.rotation)}°.")
+  text.add("with {cells(turn.area)} ({difference(turn.area, area)}) at {degrees(turn.rotation)}°")
+  text.add(if way(turn.rotation) is some(word) { " {word}." } else { "." })
   if turn.dropped > 0 {
     text.add(" It would drop {turn.dropped.with_noun("flick", "flicks")}.")
   }

@@ -39,7 +39,7 @@ await withPage(async () => {
   await waitForText("next-area", `→ ${area}`);
 
   await slide(21, 30);
-  await waitForText("next-turned", "→ 17°");
+  await waitForText("next-turned", "→ 17° clockwise");
   const foreseen = await textOf("next-area");
   await press("f");
   await waitForText("turned", "17°");

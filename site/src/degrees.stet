@@ -1,0 +1,13 @@
+// A net rotation, with an arrow for the way that it went. A screen reader gets the word instead.
+import icons { Icon }
+import ./words
+
+pub view Degrees(rotation: Int) {
+  "{words.degrees(rotation)}°"
+  if words.way(rotation) is some(way) {
+    <span class="way" title={way}>
+      <Icon name={if rotation > 0 { icons.rotate_cw } else { icons.rotate_ccw }}/>
+      <span class="sr-only">" {way}"</span>
+    </span>
+  }
+}
