@@ -21,8 +21,11 @@ circle { fill: none; stroke-width: 4 }
 path { fill: var(--paper) }
 .complete .swept { stroke: var(--brass) }
 
-@media (max-width: 30rem), (max-width: 40rem) and (orientation: landscape) {
-  .gauges { grid-template-columns: 3rem 1fr 1fr; gap: 0.6rem }
+@media (max-width: 30rem), (max-width: 48rem) and (orientation: landscape) {
+  .gauges { grid-template-columns: 2.5rem 1.25fr 1fr; gap: 0.5rem }
   .figure b { font-size: 1.5rem }
   .figure span, dd { font-size: 0.72rem }
+
+  /* These words give way to a wide forecast, which would otherwise run off the side. */
+  #turning { contain: inline-size; overflow: hidden; text-overflow: ellipsis }
 }

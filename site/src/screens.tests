@@ -142,3 +142,17 @@ test "on a small phone, swipes get past a long list, and to the end of the help"
   phone.tab.tap("Help")
   phone.swipe_to("Back to the needle")
 }
+
+test "the widest forecast stays within the gauges on a small screen" {
+  phone = open_phone("/", 320, 568)
+  phone.tab.click("Work on this: Computer")
+  phone.tab.click("Rework flick 7")
+  phone.tab.type("Strength", "60")
+  wait(1s)
+  expect phone.tab.texts(css("#next-turned, #turning, #next-area"))
+    == ["→ 206° counterclockwise", "of 180°, counterclockwise", "→ 20,858"]
+  for (width, height) in [(320, 568), (568, 320), (641, 360), (667, 375), (769, 360)] {
+    phone.tab.resize(width, height)
+    expect not phone.tab.overflows_horizontally(css("html, .gauges, .figure"))
+  }
+}
