@@ -43,7 +43,8 @@ The brief left these open:
 - Undo is free, and goes back up to 100 steps. Watching a replay never sets a best.
 - Bests are kept in the browser, and so is each sheet's unfinished turn. When it's reopened, Undo
   goes back through its flicks, but not to an earlier turn. If two tabs play the same sheet, the turn
-  that was changed last is kept.
+  that was changed last is kept, without warning, even if it's the shorter. An open tab doesn't show
+  the other's flicks.
 - Saved bests are played again when they're read. A wrong area is corrected, and flicks that aren't
   a whole turn on their sheet count as no best. So a change to the physics or the pins drops any
   best that no longer finishes, and the next save erases it.
@@ -73,6 +74,17 @@ The brief left these open:
   the screen is sideways, and above or below it when it's upright.
 - One press of F makes one flick or one change, however long it's held. Two presses are two, so a
   second one just after a change makes a flick as well, which one Undo removes.
+- S catches with Caps Lock on, but not with Shift held or on a layout such as Russian, which types
+  another letter. A press on the paper still does.
+
+### Limits
+
+- Long turns are heavy. At a phone's size and without a GPU, a frame of a glide takes about 75 ms
+  after 200 hard flicks, against 16 ms after 30, which makes a catch hard to time. Each sheet with a
+  full 100 steps of Undo holds about 115 MB.
+- A slow connection can hold up the first forecast of a change. Until the worker's script is cached,
+  a moving aim asks for it again and again. With a script that took 2 seconds to arrive, two seconds
+  of aiming left the forecast 16 seconds behind.
 
 ### Reworking a turn
 
@@ -97,6 +109,9 @@ The brief left these open:
   turn. The last two are borrowed, and stay so until a clean sheet or another turn takes their place,
   even if every flick is removed. So a borrowed turn is kept through a reload even when it's
   complete, which the player's own is not.
+- Only Undo brings back the turn that Work on this replaced, so a reload then loses it.
+- A turn from a link has only that link's area to beat. So the computer's own turn can become a best,
+  if it's made worse, opened from its link and changed back.
 - Each change and each Work on this is one step of Undo. Undo and Redo bring a turn back as it was,
   borrowed or not, and never take a best away. Any new step empties Redo, and so does a reload.
 - Choosing a flick plays the turn again up to it, and making a change plays all of it. On a desktop
@@ -119,15 +134,17 @@ The ticket left these open:
 - A catch is part of its flick, as the number of steps that the glide had taken. So bests, links,
   replays and saved turns all keep it. In a link it's a fourth part, as in `15.-110.60.c130`.
 - When an earlier flick is changed, a caught one is caught again after as many steps. If its glide
-  now ends by then, it isn't marked caught, but it keeps its catch for a later change.
+  now ends by then, it isn't marked caught, but it keeps its catch for a later change, and
+  nothing shows that.
 - A flick that's aimed is a new one, and is forecast and made with its whole glide, even when it
-  replaces a caught flick. A change shows no glide, so it can't be caught. Pressing Replace without
-  aiming leaves the flick as it was, with its catch.
+  replaces a caught flick. A change shows no glide, so it can't be caught. So a caught flick can't be
+  adjusted and stay caught, even if the sliders are moved back. Pressing Replace without aiming
+  leaves the flick as it was, with its catch.
 - A flick that's left in mid-glide, by Undo or a change of sheet, goes on gliding when the player
   comes back to it without a reload, and can be caught like any other.
 - A page from before catching, such as one in a tab that was left open, reads each flick without its
   catch and refuses a link that has one. If it saves, it erases those catches, and any best that
-  needed one.
+  needed one, without a word. A rollback to that page would do the same.
 
 ## What's proved
 
@@ -224,6 +241,7 @@ Only a bug could fail these, so each is a panic.
   and flicks, handing in each complete turn, marking the right turns as borrowed, and which presses
   catch the needle. It also includes that Undo, Redo and a reload leave a caught needle at rest, and
   a borrowed turn borrowed. A saved area to beat is taken on trust.
+- That each figure of degrees has the right direction, and that a held key makes no extra flick.
 - That the paper fits and swipes reach every control, on touch screens of chosen and random sizes.
   Those are emulated in Chromium, and no real phone has been tried.
 - One script in site/test/ drags with the right and middle buttons, which neither flick nor catch,

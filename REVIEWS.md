@@ -1,5 +1,8 @@
 # Reviews
 
+The owner has since decided all of these. The bug and points 1, 5, 8 and 10 are fixed, except that
+two presses of F are still two. The rest stay as built, and README.md gives each as a rule or a limit.
+
 ## 2027-01-09, after catching was added (0c06bc6)
 
 **No bug found.** A flick is written (place, angle, strength), and "the opening" is TICKET.md's.
