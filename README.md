@@ -185,8 +185,9 @@ Catching:
 - A catch is refused exactly when the needle is at rest, and then changes nothing. Any other leaves
   the needle at rest where it was, with the same ink and rotation.
 - A needle at rest doesn't move or stain until it's flicked.
-- A turn that's made again from its saved flicks has just those flicks, and is at rest, so a catch
-  can't change it. Finding the right saved flicks, its steps of Undo and its best are only tested.
+- A turn that's made again from its saved flicks is at rest, so a catch can't change it. It has just
+  those flicks, unless they go on after it's complete, which the page never saves. Finding the right
+  saved flicks, its steps of Undo and its best are only tested.
 - A catch changes only the last flick, and not its place, angle or strength, or whether it's blocked.
 - Once a flick has come to rest, the list marks it as caught exactly when a catch cut its glide short.
 - In a turn with no catch, every flick glides to its end. That the glides and the ink are the same
@@ -237,10 +238,10 @@ Only a bug could fail these, so each is a panic.
 - That the outline encloses as many cells as were counted.
 - That the text which is saved for the bests can be decoded again.
 - The page: gestures, the figures and drawings that it shows, Undo and Redo, saving bests and
-  unfinished or borrowed turns, warning when that fails, replays and links. That includes its giving the rules the right sheet
-  and flicks, handing in each complete turn, marking the right turns as borrowed, and which presses
-  catch the needle. It also includes that Undo, Redo and a reload leave a caught needle at rest, and
-  a borrowed turn borrowed. A saved area to beat is taken on trust.
+  unfinished or borrowed turns, warning when that fails, replays and links. That includes its giving
+  the rules the right sheet and flicks, handing in each complete turn, marking the right turns as
+  borrowed, and which presses catch the needle. It also includes that Undo, Redo and a reload leave
+  a caught needle at rest, and a borrowed turn borrowed. A saved area to beat is taken on trust.
 - That each figure of degrees has the right direction, and that a held key makes no extra flick.
 - That the paper fits and swipes reach every control, on touch screens of chosen and random sizes.
   Those are emulated in Chromium, and no real phone has been tried.
