@@ -1,150 +1,174 @@
 # Turn the Needle Around
 
-A game of Kakeya's needle puzzle. Flick an inky needle among a few pins until it faces backward,
-and stain as little paper as you can.
+This is a game of Kakeya's needle puzzle, which asks how little room a needle needs to turn around.
+You flick an inky needle among a few pins until it faces backward, and try to stain as little paper
+as you can. There are five sheets of pins. Your blot is measured against a circle, a triangle, your
+own best and the computer's.
 
-Press on the needle, pull back and let go. A tap across an end spins it, and a tap along it slides
-it. While you pull, red shows the fresh paper that the flick would stain. Three sliders do the same
-from the keyboard, and `?` lists the keys. While the needle glides, press the paper or S to catch it.
+## Run it and play a turn
 
-There are five sheets of pins. A finished blot is measured against a circle, a triangle, your own
-best and the computer's, and any of those can be traced on the paper. **Show me** plays the
-computer's turn, and **Copy link** makes a link that replays yours for a friend.
+The page is written in Stet, whose pages are experimental, and needs Node 22.15 or later. Run this
+in the project's folder, and open http://127.0.0.1:8080.
 
-The turn's flicks are listed under the sliders. Choose one to replace it, insert a flick before it or
-remove it, and the later ones are made again. **Work on this** does the same for your best, the
-computer's turn or a friend's.
+    stet run
 
-    stet run --watch    # serves it at http://127.0.0.1:8080
-    stet test --scripts # needs Node 22.15 or later, and Chromium
-    stet prove
-    stet release        # writes the site to site/dist
+To flick the needle, press on it, pull back and let go. A tap across an end spins it, and a tap
+along it slides it. While you pull, red shows the fresh paper that the flick would stain. While the
+needle glides, you can press the paper or S to catch it. Three sliders aim a flick too, and `?`
+lists the keys.
 
-It's written in Stet, whose pages are experimental. It has been tried only in Chromium.
+Here's a whole turn on Trio, the first sheet. For each row, set the three sliders, press **Flick**,
+and wait for the needle to rest. The gauges then show the last two columns.
 
-## The rules
+| Place | Angle | Strength | Turned | Stained |
+|------:|------:|---------:|-------:|--------:|
+|    20 |   -90 |       55 |    50° |  11,863 |
+|    10 |  -170 |       35 |    61° |  14,126 |
+|    80 |   120 |       55 |   110° |  15,542 |
+|    90 |    10 |       40 |   125° |  16,884 |
+|    20 |   -10 |       30 |   132° |  17,053 |
+|    15 |  -110 |       55 |   184° |  18,876 |
 
-The paper is 500 cells square, and the needle is 200 cells long.
+The turn is complete, with three stars, and the page says "That's 39% less than the circle, and 18%
+less than the triangle." **Copy link** gives you this link, which replays it for a friend.
 
-1. **Each cell is counted once,** however often the needle crosses it.
-2. **Ink covers the whole sweep between frames.** A glide is worked out in steps of about a cell,
-   and frames only decide when each step is taken.
-3. **A turn is complete only when the needle rests after a net half rotation.** Backward rotation
-   is subtracted.
+    http://127.0.0.1:8080/?turn=first_20.-90.55_10.-170.35_80.120.55_90.10.40_20.-10.30_15.-110.55
 
-The brief left these open:
+You can then rework the turn. Choose flick 4 in the list, set Strength to 38 and press **Replace**.
+The later flicks are made again, and the turn shrinks to 18,103 cells. **Show me** plays the
+computer's turn, and pressing a shape's card traces that shape on the paper.
 
-- The turn may go either way. It has to end at least 180° round and less than 190°, so a needle
-  that overshoots must be brought back, and one that's nearly 10° past backward is done.
-- The needle stops dead at the edge of the paper, so that no ink goes uncounted.
+## The rules that must always hold
+
+1. Each cell of paper is counted once, however often the needle crosses it.
+2. Ink covers the whole sweep between frames. A glide is worked out in steps of about a cell, and
+   frames only decide when each step is taken.
+3. A turn is complete only when the needle rests after a net half rotation. Backward rotation is
+   subtracted.
+4. However a turn was changed, its ink, score and rotation are exactly those of its listed flicks
+   played on a clean sheet, and the cells in its list add up to its score.
+5. A borrowed turn never becomes a best unless it's smaller than the turn that was borrowed.
+6. A caught needle doesn't move or stain again until it's flicked.
+7. A flick that isn't caught glides to its end.
+8. Reopening a saved turn never changes a flick that had ended.
+9. The player is told whenever their turn couldn't be saved.
+
+## The other rules
+
+### Turning and scoring
+
+- The paper is 500 cells square, and the needle is 200 cells long. It stops dead at the edge of the
+  paper, so that no ink goes uncounted.
+- The turn may go either way. It has to end at least 180° round and less than 190°, so a needle that
+  goes further must be brought back.
 - A cell that's partly crossed counts in full. The circle (31,416 cells) and the triangle (23,094)
   are the exact areas, so following one perfectly would stain 1 or 2% more than it.
-- Finishing earns a star, with a second for beating the circle and a third for the triangle.
-- Undo is free, and goes back up to 100 steps. Watching a replay never sets a best.
-- Bests are kept in the browser, and so is each sheet's unfinished turn. When it's reopened, Undo
-  goes back through its flicks, but not to an earlier turn. If two tabs play the same sheet, the turn
-  that was changed last is kept, without warning, even if it's the shorter. An open tab doesn't show
-  the other's flicks.
-- Saved bests are played again when they're read. A wrong area is corrected, and flicks that aren't
-  a whole turn on their sheet count as no best. So a change to the physics or the pins drops any
-  best that no longer finishes, and the next save erases it.
-- If any of the bests' saved text can't be decoded, such as a strength of 0, all five are set aside
-  under "bests.unread". The page never writes such text.
-- A press is only a tap until it has moved 8 pixels. A pull whose release never reaches the page,
-  as when the browser's menu opens, is called off.
-- A link holds up to 200 flicks and no score. The score is found by playing them. A longer turn can
-  be a best, but Copy link refuses it, so that a link can't freeze a friend's page.
+- Finishing earns a star, with a second for beating the circle and a third for the triangle. Neither
+  a replay nor a forecast ever sets a best.
 
-### Saving and reopening
+### Aiming and catching
 
-- **Reopening a turn never changes a flick that had ended.** A saved turn reopens at rest, where its
-  last flick ended or was caught, so a press on the needle begins a pull.
-- If the page was closed in mid-glide, that flick has run to its end. A turn that it completes gets
-  its result and any best when its sheet is next opened.
-- **The player is told whenever their turn couldn't be saved.** One warning, at the top of the
-  controls, says that it will be lost on leaving. It stays on every sheet until a save works, which
-  saves them all, and it comes back if a later one fails. If another tab has saved meanwhile, this
-  one can't save again until it's reloaded, and the warning stays.
-- A best that can't be saved has a notice of its own, which can be dismissed.
-
-### Screens and keys
-
-- On every screen from 320 × 568 up, held either way, the whole paper fits, and swiping up and down
-  reaches every button. A swipe on the paper never scrolls, so the paper leaves room beside it when
-  the screen is sideways, and above or below it when it's upright.
-- One press of F makes one flick or one change, however long it's held. Two presses are two, so a
-  second one just after a change makes a flick as well, which one Undo removes.
-- S catches with Caps Lock on, but not with Shift held or on a layout such as Russian, which types
-  another letter. A press on the paper still does.
-
-### Limits
-
-- Long turns are heavy. At a phone's size and without a GPU, a frame of a glide takes about 75 ms
-  after 200 hard flicks, against 16 ms after 30, which makes a catch hard to time. Each sheet with a
-  full 100 steps of Undo holds about 115 MB.
-- A slow connection can hold up the first forecast of a change. Until the worker's script is cached,
-  a moving aim asks for it again and again. With a script that took 2 seconds to arrive, two seconds
-  of aiming left the forecast 16 seconds behind.
-
-### Reworking a turn
-
-4. **However a turn was changed, its ink, score and rotation are exactly those of its listed flicks
-   played on a clean sheet,** and the cells in its list add up to its score.
-5. **A borrowed turn never becomes a best unless it's smaller than the turn that was borrowed.**
-
-- The list gives each flick's place, angle and strength, the cells that it added and the net degrees
-  after it. During a replay, it lists the replay's flicks.
-- Net degrees of 1° or more, in the list or a forecast, have a round arrow for clockwise or
-  counterclockwise, which a screen reader gets as the word. A flick's angle keeps its sign instead.
-- A flick is blocked if a pin or the edge keeps both ends from moving a whole cell. One with a
-  strength under 5 wouldn't go that far on open paper, so it's never called blocked.
-- While the needle rests, any flick can be chosen, and then replaced, removed, or given a new flick
-  before it. The later flicks are made again, and any that come after the turn is complete are
-  dropped. A forecast never sets a best.
-- The forecast of the whole turn follows the aim a little behind. If it takes more than 0.3 seconds,
-  the page says that it's working it out.
-- Escape, Cancel, a change of sheet or a replay calls a choice off, and puts the sliders back. Undo,
-  Redo, Clean sheet and Work on this call it off too, and then do what they always do.
-- Work on this puts the player's best, the computer's turn or a friend's in place of the current
-  turn. The last two are borrowed, and stay so until a clean sheet or another turn takes their place,
-  even if every flick is removed. So a borrowed turn is kept through a reload even when it's
-  complete, which the player's own is not.
-- Only Undo brings back the turn that Work on this replaced, so a reload then loses it.
-- A turn from a link has only that link's area to beat. So the computer's own turn can become a best,
-  if it's made worse, opened from its link and changed back.
-- Each change and each Work on this is one step of Undo. Undo and Redo bring a turn back as it was,
-  borrowed or not, and never take a best away. Any new step empties Redo, and so does a reload.
-- Choosing a flick plays the turn again up to it, and making a change plays all of it. On a desktop
-  that takes about 30 ms for ten flicks, and 0.7 seconds for 200 at full strength.
-
-### Catching the needle
-
-6. **A caught needle doesn't move or stain again until it's flicked.**
-7. **A turn in which nothing is caught comes out exactly as it did before there was catching.**
-
+- A press is only a tap until it has moved 8 pixels. A pull whose release never reaches the page, as
+  when the browser's menu opens, is called off.
+- One press of F makes one flick or one change, however long it's held. So a second press just after
+  a change makes a flick as well, which one Undo removes.
 - While the player's needle glides, S catches it, and so does a press anywhere on the paper, by touch
   or with the main button. That press never begins a pull. The needle is then at rest where it was
   shown, and if it faces backward, the turn is complete.
-- A flick and its catch are one step of Undo. The list marks the flick as caught. Whether it's
-  blocked goes by its whole glide.
 - A replay can't be caught, and nor can the player's needle while a replay hides it.
-
-The ticket left these open:
-
 - A catch is part of its flick, as the number of steps that the glide had taken. So bests, links,
-  replays and saved turns all keep it. In a link it's a fourth part, as in `15.-110.60.c130`.
-- When an earlier flick is changed, a caught one is caught again after as many steps. If its glide
-  now ends by then, it isn't marked caught, but it keeps its catch for a later change, and
-  nothing shows that.
-- A flick that's aimed is a new one, and is forecast and made with its whole glide, even when it
-  replaces a caught flick. A change shows no glide, so it can't be caught. So a caught flick can't be
-  adjusted and stay caught, even if the sliders are moved back. Pressing Replace without aiming
-  leaves the flick as it was, with its catch.
+  replays and saved turns all keep it.
 - A flick that's left in mid-glide, by Undo or a change of sheet, goes on gliding when the player
   comes back to it without a reload, and can be caught like any other.
-- A page from before catching, such as one in a tab that was left open, reads each flick without its
-  catch and refuses a link that has one. If it saves, it erases those catches, and any best that
-  needed one, without a word. A rollback to that page would do the same.
+
+### The list of flicks
+
+- The list gives each flick's place, angle and strength, the cells that it added and the net degrees
+  after it, and marks it if it was caught or blocked. During a replay, it lists the replay's flicks.
+- Net degrees of 1° or more, in the list or a forecast, have a round arrow for clockwise or
+  counterclockwise, which a screen reader gets as the word. A flick's angle keeps its sign instead.
+- A flick is blocked if a pin or the edge keeps both ends from moving a whole cell. That goes by its
+  whole glide, even if it's caught. One with a strength under 5 wouldn't go that far on open paper,
+  so it's never called blocked.
+
+### Reworking a turn
+
+- While the needle rests, any flick can be chosen, and then replaced, removed, or given a new flick
+  before it. The later flicks are made again, and any that come after the turn is complete are
+  dropped.
+- The forecast of the changed turn follows the aim a little behind. If it takes more than 0.3
+  seconds, the page says that it's working it out.
+- Escape, Cancel, a change of sheet or a replay calls a choice off, and puts the sliders back. Undo,
+  Redo, Clean sheet and Work on this call it off too, and then do what they always do.
+- A later flick that was caught is caught again after as many steps. If its glide now ends by then,
+  it isn't marked, but it keeps its catch for a later change, and nothing shows that.
+- A flick that's aimed is a new one, and is forecast and made with its whole glide. A change shows no
+  glide to catch, so a caught flick can't be adjusted and stay caught, even if the sliders are moved
+  back. Pressing Replace without aiming leaves the flick as it was, with its catch.
+
+### Undo and Redo
+
+- Undo is free, and goes back up to 100 steps. A flick with its catch is one step, and so is each
+  change, Clean sheet and Work on this. Any new step empties Redo.
+- Undo and Redo bring a turn back as it was, borrowed or not, and never take a best away.
+- After a reload, Redo is empty, and Undo goes back through the turn's flicks but not to an earlier
+  turn. So a reload loses the turn that Work on this replaced, which only Undo brings back.
+
+### Borrowed turns and links
+
+- Work on this puts the player's best, the computer's turn or a friend's in place of the current
+  turn. The last two are borrowed, and stay so until a clean sheet or another turn takes their place,
+  even if every flick is removed.
+- A turn from a link has only that link's area to beat. So the computer's own turn can become a best,
+  if it's made worse, opened from its link and changed back.
+- A link holds up to 200 flicks and no score, which is found by playing them. A catch is a fourth
+  part of its flick, as in `15.-110.60.c130`. A longer turn can be a best, but Copy link refuses it,
+  so that a link can't freeze a friend's page.
+
+### Saving and reopening
+
+- The browser keeps each sheet's best and its unfinished turn. A borrowed turn is kept even when
+  it's complete, which the player's own is not.
+- A saved turn reopens at rest, where its last flick ended or was caught, so a press on the needle
+  begins a pull. If the page was closed in mid-glide, that flick has run to its end, and a turn that
+  it completes gets its result and any best when its sheet is next opened.
+- If two tabs play the same sheet, the turn that was changed last is kept, without warning, even if
+  it's the shorter. An open tab doesn't show the other's flicks.
+- When a turn can't be saved, one warning at the top of the controls says that it will be lost on
+  leaving. It stays on every sheet until a save works, which saves them all, and it comes back if a
+  later one fails. If another tab has saved meanwhile, this one can't save again until it's
+  reloaded, and the warning stays.
+- A best that can't be saved has a notice of its own, which can be dismissed.
+- Saved bests are played again when they're read. A wrong area is corrected, and flicks that aren't
+  a complete turn on their sheet count as no best, which the next save erases.
+- If any of the bests' saved text can't be decoded, such as a strength of 0, all five are set aside
+  under "bests.unread". The page never writes such text.
+
+### Screens
+
+On every screen from 320 × 568 up, held either way, the whole paper fits, and swiping up and down
+reaches every button. A swipe on the paper never scrolls, so the paper leaves room beside it when the
+screen is sideways, and above or below it when it's upright.
+
+## Limits
+
+- The page has been tried only in Chromium, and on no real phone.
+- The notice for a best that can't be saved is Stet's own. It floats over the page, so it can overlap
+  the paper, and its Dismiss button is dark on dark.
+- Once the needle has turned back, the words under the Turned gauge, such as "68° on, less 30° back",
+  give no direction. The list does give it.
+- S catches with Caps Lock on, but not with Shift held or on a layout such as Russian, which types
+  another letter. A press on the paper still does.
+- Long turns are heavy. Choosing a flick plays the turn again up to it, and a change plays all of it,
+  which on a desktop takes about 30 ms for ten flicks and 0.7 seconds for 200 at full strength. At a
+  phone's size and without a GPU, a frame of a glide takes about 75 ms after 200 hard flicks, against
+  16 ms after 30, which makes a catch hard to time. A sheet with 100 steps of Undo holds about 115 MB.
+- A slow connection can hold up the first forecast of a change. Until the worker's script is cached,
+  a moving aim asks for it again and again. With a script that took 2 seconds to arrive, two seconds
+  of aiming left the forecast 16 seconds behind.
+- An old version of the page that has no catching, as in a tab that was left open or after a
+  rollback, reads each flick without its catch and refuses a link that has one. If it saves, it
+  erases those catches, and any best that needed one, without a word.
 
 ## What's proved
 
@@ -190,8 +214,7 @@ Catching:
   saved flicks, its steps of Undo and its best are only tested.
 - A catch changes only the last flick, and not its place, angle or strength, or whether it's blocked.
 - Once a flick has come to rest, the list marks it as caught exactly when a catch cut its glide short.
-- In a turn with no catch, every flick glides to its end. That the glides and the ink are the same
-  as before there was catching is only tested, by the recorded areas of known turns.
+- In a turn with no catch, every flick glides to its end.
 
 Reworking:
 
@@ -214,8 +237,8 @@ Links and bests:
 - A best's flicks always make a complete turn on its sheet, and its area is what they stain,
   whatever was saved in the browser.
 - If the saved bests can be decoded, reading them keeps each one whose flicks still make a complete
-  turn of its area. That's no guard against a change to the physics or the pins, or against a page
-  from before catching.
+  turn of its area. That's no guard against a change to the physics or the pins, or against an old
+  version of the page.
 - A new best is said to win by the old best's area less its own. Once saved, that figure is taken on
   trust.
 
@@ -230,7 +253,8 @@ Only a bug could fail these, so each is a panic.
 ## What's only tested
 
 - The physics: how far a flick goes, that the needle pivots on pins and never passes through one,
-  that a glide ends within three seconds, and that a step moves an end less than 2½ cells.
+  that a glide ends within three seconds, that a step moves an end less than 2½ cells, and that
+  known turns still have their recorded areas.
 - That simple slides and swings have the areas that geometry gives, and that the point is left of
   the eye at every heading that completes a turn.
 - Which flicks are called blocked.
