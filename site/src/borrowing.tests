@@ -1,9 +1,9 @@
 import random
 import test_tabs { BrowserTab, css, open_tab, wait }
 import ./helpers {
-  best, dial, gauges, play, replace_flick, rough_link, rough_turn, sheet, tab_after_rough_turn,
-  text_of,
+  best, dial, gauges, play, replace_flick, rough_link, sheet, tab_after_rough_turn, text_of,
 }
+import ./rules/helpers as rules { rough_turn }
 
 with test_tabs
 

@@ -3,7 +3,7 @@ import ./helpers {
   best, canvas, dial, gauges, in_pixels, listed, opening, point, set_sliders, tab_with_saved,
   text_of,
 }
-import ./rules/helpers as rules { flicks_of }
+import ./rules/helpers as rules { flicks_of, rough_turn }
 
 with test_tabs
 
@@ -28,7 +28,7 @@ fn expect_a_caught_slide(tab: BrowserTab, area: Int) {
 
 // Plays five flicks, and leaves a sixth gliding. Left alone, it would overshoot.
 fn tab_in_the_last_swing() -> BrowserTab {
-  tab = tab_with_saved(flicks_of("20.-90.55_10.-170.35_80.120.55_90.10.40_20.-10.30"))
+  tab = tab_with_saved(rough_turn[..5])
   wait(2s)
   expect gauges(tab) == opening
   set_sliders(tab, 15, -110, 60)

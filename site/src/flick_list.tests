@@ -1,11 +1,10 @@
 import random
 import test_tabs { css, open_tab, wait }
 import ./helpers {
-  canvas, dial, listed, play, replace_flick, rough_turn, set_sliders, tab_after_rough_turn, text_of,
+  canvas, dial, listed, play, replace_flick, set_sliders, tab_after_rough_turn, text_of,
 }
-import ./rules/attempt { Attempt }
 import ./rules/flick { Flick }
-import ./rules/sheets { Sheet }
+import ./rules/helpers as rules { flicks_of, on_trio, rough_turn }
 
 with test_tabs
 
@@ -24,7 +23,7 @@ test "the list has each flick, the cells that it added and the degrees after it"
 
 test "the list and the forecast say which way the needle has turned" {
   tab = open_tab("/")
-  play(tab, [(100, 90, 30)])
+  play(tab, flicks_of("100.90.30"))
   set_sliders(tab, 100, -90, 42)
   expect text_of(tab, "#next-turned") == "→ 16° counterclockwise"
   tab.click("Flick")
@@ -56,9 +55,7 @@ fn read_back(figure: Str) -> Int? {
   }
 }
 
-fn degrees_after(flicks: [Flick]) -> Int {
-  Attempt.replay(Sheet.first.pins(), flicks).needle().heading / 1000
-}
+fn degrees_after(flicks: [Flick]) -> Int { on_trio(flicks).needle().heading / 1000 }
 
 test "every figure in the list and the forecasts reads back as the needle's heading" {
   set_time_limit(120s)
@@ -89,7 +86,7 @@ test "every figure in the list and the forecasts reads back as the needle's head
 
 test "the forecast and the list both call a flick into a pin blocked" {
   tab = open_tab("/")
-  play(tab, [(100, -90, 60), (100, -90, 60)])
+  play(tab, flicks_of("100.-90.60_100.-90.60"))
   expect text_of(tab, "#turned, #area") == "113°|22,522"
   tab.type("Strength", "50")
   expect text_of(tab, "#advice") == "This flick is blocked by a pin or the edge."

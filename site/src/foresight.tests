@@ -2,6 +2,7 @@ import test_tabs { BrowserTab, open_tab, wait }
 import ./helpers {
   best, canvas, in_pixels, is_inked, play, pull, set_sliders, tab_after_rough_turn, text_of,
 }
+import ./rules/helpers as rules { flicks_of }
 
 with test_tabs
 
@@ -39,7 +40,7 @@ test "it follows a switch from replacing to inserting, and says what would be dr
 
 test "it calls the flick that's being aimed blocked" {
   tab = open_tab("/")
-  play(tab, [(100, -90, 60), (100, -90, 60), (100, -90, 50)])
+  play(tab, flicks_of("100.-90.60_100.-90.60_100.-90.50"))
   tab.click("Rework flick 3")
   tab.type("Strength", "40")
   expect forecast(tab)
@@ -48,7 +49,7 @@ test "it calls the flick that's being aimed blocked" {
 
 test "its shape has the later flicks, from where the needle would then lie" {
   tab = open_tab("/")
-  play(tab, [(50, 180, 50), (50, -90, 40)])
+  play(tab, flicks_of("50.180.50_50.-90.40"))
   tab.click("Rework flick 1")
 
   // The slide would go 112½ cells right instead of left, and the shove after it 72 cells up.

@@ -1,6 +1,6 @@
 import test_tabs { BrowserTab, css, open_tab, wait }
-import ./helpers { gauges, listed, play, rough_turn, set_sliders, tab_with_saved }
-import ./rules/helpers as rules { flicks_of }
+import ./helpers { gauges, listed, play, set_sliders, tab_with_saved }
+import ./rules/helpers as rules { flicks_of, rough_turn }
 
 with test_tabs
 

@@ -2,6 +2,7 @@
 import json
 import test_tabs { BrowserTab, css, open_blank_tab, wait }
 import ./rules/flick { Flick }
+import ./rules/helpers as rules { rough_turn }
 
 pub fn canvas() -> Text { css("canvas") }
 
@@ -49,21 +50,7 @@ pub fn dial(tab: BrowserTab, place: Int, angle: Int, strength: Int) {
   wait(2s)
 }
 
-// Two complete turns on the first sheet, which stain 17,357 and 16,155 cells.
-pub const good_turn: List<(Int, Int, Int)> = [
-  (21, -85, 55), (8, -173, 37), (82, 123, 54), (89, 9, 38), (21, -7, 29), (16, -108, 57),
-]
-
-pub const better_turn: List<(Int, Int, Int)> = [
-  (20, 144, 55), (100, -177, 24), (76, -145, 49), (87, -7, 42), (19, 28, 45), (11, 156, 70),
-  (83, -132, 47),
-]
-
-// This one stains 18,876 cells, and has room for improvement.
-pub const rough_turn: List<(Int, Int, Int)> = [
-  (20, -90, 55), (10, -170, 35), (80, 120, 55), (90, 10, 40), (20, -10, 30), (15, -110, 55),
-]
-
+// This is spelled out, since links that have been sent rest on the spelling.
 pub const rough_link = "/?turn=first_20.-90.55_10.-170.35_80.120.55_90.10.40_20.-10.30_15.-110.55"
 
 // One column of the list of flicks.
@@ -71,9 +58,23 @@ pub fn listed(tab: BrowserTab, heading: Str) -> List<Text> {
   tab.texts(css("#flick-list td[data-label={heading}]"))
 }
 
-pub fn play(tab: BrowserTab, turn: [(Int, Int, Int)]) {
+pub fn play(tab: BrowserTab, turn: [Flick]) {
   tab.set_frame_rate(10)
-  for (place, angle, strength) in turn { dial(tab, place, angle, strength) }
+  for tap in turn { dial(tab, tap.place, tap.angle, tap.strength) }
+}
+
+// Plays all but the last flick, and sets the sliders for that one.
+pub fn play_up_to_last(tab: BrowserTab, turn: [Flick]) {
+  play(tab, turn[..turn.size - 1])
+  last = turn[turn.size - 1]
+  set_sliders(tab, last.place, last.angle, last.strength)
+}
+
+// Plays a turn until its last flick has been gliding for 0.3 seconds.
+pub fn play_into_last_glide(tab: BrowserTab, turn: [Flick]) {
+  play_up_to_last(tab, turn)
+  tab.click("Flick")
+  wait(300ms)
 }
 
 pub fn has_arrow(tab: BrowserTab, x: F64, y: F64) -> Bool {
@@ -107,12 +108,7 @@ pub fn tab_with_saved(flicks: List<Flick>) -> BrowserTab {
 
 // Opens the page just after `rough_turn` has been finished.
 pub fn tab_after_rough_turn() -> BrowserTab {
-  tab = tab_with_saved(rough_turn.map(((place, angle, strength)) => Flick {
-    place,
-    angle,
-    strength,
-  }))
-
+  tab = tab_with_saved(rough_turn)
   wait(2s)
   tab
 }

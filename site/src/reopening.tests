@@ -2,11 +2,12 @@ import json
 import random
 import test_tabs { BrowserTab, css, open_tab, wait }
 import ./helpers {
-  best, dial, gauges, opening, play, point, rough_turn, set_sliders, sheet, tab_with_saved, text_of,
+  best, dial, gauges, opening, play, play_into_last_glide, point, sheet, tab_with_saved, text_of,
 }
 import ./rules/attempt { Attempt }
 import ./rules/computer
 import ./rules/flick { Flick }
+import ./rules/helpers as rules { rough_turn }
 import ./rules/notation { Turn }
 import ./rules/sheets { Sheet }
 
@@ -53,10 +54,7 @@ test "a borrowed turn reopens at rest, and so does another sheet's on the first 
 test "a turn that's reloaded in its last glide is at once complete, and the best" {
   set_time_limit(120s)
   tab = open_tab("/")
-  play(tab, rough_turn[..5])
-  set_sliders(tab, 15, -110, 55)
-  tab.click("Flick")
-  wait(300ms)
+  play_into_last_glide(tab, rough_turn)
   expect best(tab) == ""
   tab.reload()
   expect gauges(tab) == "184°|18,876|cells, in 6 flicks" and best(tab) == "18,876"

@@ -1,5 +1,6 @@
 import test_tabs { BrowserTab, open_tab, wait }
-import ./helpers { dial, drag, good_turn, has_arrow, play, sheet, text_of }
+import ./helpers { dial, drag, has_arrow, play, sheet, text_of }
+import ./rules/helpers as rules { good_turn }
 
 with test_tabs
 

@@ -3,6 +3,7 @@ import ./helpers {
   best, canvas, dial, gauges, in_pixels, is_inked, listed, play, pull, replace_flick, set_sliders,
   sheet, tab_after_rough_turn, text_of,
 }
+import ./rules/helpers as rules { flicks_of }
 
 with test_tabs
 
@@ -88,14 +89,14 @@ test "the page says how many flicks were dropped, and one Undo brings them back"
 
 test "a blocked flick is made again like any other" {
   tab = open_tab("/")
-  play(tab, [(100, -90, 60), (100, -90, 60), (100, -90, 50)])
+  play(tab, flicks_of("100.-90.60_100.-90.60_100.-90.50"))
   replace_flick(tab, 1, 100, -90, 30)
   expect listed(tab, "Cells") == ["3,665", "13,646", "5,211"]
 }
 
 test "a pull by mouse or finger takes the needle from where it lay, and makes the change" {
   tab = open_tab("/")
-  play(tab, [(50, 90, 20), (50, 90, 20), (50, 90, 20)])
+  play(tab, flicks_of("50.90.20_50.90.20_50.90.20"))
   tab.click("Rework flick 1")
   if each(true, false) {
     pull(tab, (0.0, 0.0), (-85.0, 0.0))

@@ -1,5 +1,6 @@
 import test_tabs { open_tab, wait }
-import ./helpers { good_turn, play, sheet, text_of }
+import ./helpers { play, sheet, text_of }
+import ./rules/helpers as rules { good_turn }
 
 with test_tabs
 

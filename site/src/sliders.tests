@@ -1,7 +1,6 @@
 import test_tabs { css, open_tab, role, wait }
 import ./helpers { dial, drag, pull, text_of }
-import ./rules/attempt { Attempt }
-import ./rules/sheets { Sheet }
+import ./rules/helpers as rules { on_trio }
 
 with test_tabs
 
@@ -99,7 +98,7 @@ test "however a flick is lined up and made, it's the one that the sliders show" 
   [place, angle, strength] = ["Place", "Angle", "Strength"].filter_map(
     label => tab.value(label).to_int()
   ) else panic("a slider is blank")
-  shown = Attempt.replay(Sheet.first.pins(), [Flick { place, angle, strength }])
+  shown = on_trio([Flick { place, angle, strength }])
   match each("key", "button", "pointer") {
     "pointer" if second == :pull => tab.pointer_up()
     "button" => tab.press_in("Flick", "enter")

@@ -1,5 +1,6 @@
 import test_tabs { BrowserTab, css, open_tab, wait }
-import ./helpers { better_turn, good_turn, play, sheet, text_of }
+import ./helpers { play, play_into_last_glide, play_up_to_last, sheet, text_of }
+import ./rules/helpers as rules { better_turn, good_turn }
 
 with test_tabs
 
@@ -10,10 +11,7 @@ fn first_sheet_stars(tab: BrowserTab) -> Text? {
 test "a turn isn't complete until the needle rests, and then it's measured" {
   set_time_limit(120s)
   tab = open_tab("/")
-  play(tab, good_turn[..5])
-  tab.type("Place", "16")
-  tab.type("Angle", "-108")
-  tab.type("Strength", "57")
+  play_up_to_last(tab, good_turn)
   expect text_of(tab, "#advice") == "This flick completes the turn."
   tab.click("Flick")
   wait(500ms)
@@ -49,14 +47,8 @@ test "a best outlasts a reload, and only a smaller blot replaces it" {
 test "when two tabs finish at about the same time, the smaller blot is kept" {
   set_time_limit(120s)
   (one, other) = (open_tab("/"), open_tab("/"))
-  play(one, better_turn[..6])
-  play(other, good_turn[..5])
-  for (tab, (place, angle, strength)) in [(one, better_turn[6]), (other, good_turn[5])] {
-    tab.type("Place", "{place}")
-    tab.type("Angle", "{angle}")
-    tab.type("Strength", "{strength}")
-  }
-
+  play_up_to_last(one, better_turn)
+  play_up_to_last(other, good_turn)
   one.click("Flick")
   other.click("Flick")
   wait(2s)
@@ -87,12 +79,7 @@ test "a saved best that its flicks don't make earns no stars, and can't keep a r
 test "a turn that's put aside in its last glide counts when it ends, and only on its own sheet" {
   set_time_limit(120s)
   tab = open_tab("/")
-  play(tab, good_turn[..5])
-  tab.type("Place", "16")
-  tab.type("Angle", "-108")
-  tab.type("Strength", "57")
-  tab.click("Flick")
-  wait(300ms)
+  play_into_last_glide(tab, good_turn)
   tab.click(sheet("Gate"))
   wait(2s)
   expect text_of(tab, "#area") == "0" and first_sheet_stars(tab) == "0 of 3 stars"
@@ -107,12 +94,7 @@ test "a turn that's put aside in its last glide counts when it ends, and only on
 test "a turn still counts if its tab is closed during its last glide" {
   set_time_limit(120s)
   tab = open_tab("/")
-  play(tab, good_turn[..5])
-  tab.type("Place", "16")
-  tab.type("Angle", "-108")
-  tab.type("Strength", "57")
-  tab.click("Flick")
-  wait(300ms)
+  play_into_last_glide(tab, good_turn)
   tab.close()
 
   later = open_tab("/")

@@ -1,5 +1,6 @@
 import test_tabs { BrowserTab, css, open_tab }
-import ./helpers { canvas, dial, good_turn, in_pixels, play, text_of }
+import ./helpers { canvas, dial, in_pixels, play, text_of }
+import ./rules/helpers as rules { good_turn }
 
 with test_tabs
 

@@ -1,9 +1,10 @@
-// What the tests of the rules share.
+// What the tests of the rules share. The page tests use these turns too.
 import ./attempt { Attempt }
 import ./blot { Blot }
 import ./flick { Flick }
 import ./notation
 import ./paper { Patch }
+import ./sheets { Sheet }
 
 pub fn blot_of(patches: [Patch]) -> Blot {
   var blot = Blot()
@@ -27,7 +28,11 @@ pub fn flick_and_catch(edit turn: Attempt, tap: Flick, seconds: F64) {
   expect turn.catch_needle()
 }
 
-// A complete turn on the first sheet, which stains 18,876 cells.
-pub fn rough_turn() -> List<Flick> {
-  flicks_of("20.-90.55_10.-170.35_80.120.55_90.10.40_20.-10.30_15.-110.55")
-}
+// Three complete turns on the first sheet, which stain 18,876, 17,357 and 16,155 cells.
+pub const rough_turn = flicks_of("20.-90.55_10.-170.35_80.120.55_90.10.40_20.-10.30_15.-110.55")
+pub const good_turn = flicks_of("21.-85.55_8.-173.37_82.123.54_89.9.38_21.-7.29_16.-108.57")
+
+pub const better_turn =
+  flicks_of("20.144.55_100.-177.24_76.-145.49_87.-7.42_19.28.45_11.156.70_83.-132.47")
+
+pub fn on_trio(flicks: [Flick]) -> Attempt { Attempt.replay(Sheet.first.pins(), flicks) }

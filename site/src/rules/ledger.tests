@@ -1,24 +1,23 @@
-import ./helpers { flick_and_catch, flicks_of, rough_turn }
+import ./helpers { flick_and_catch, flicks_of, on_trio, rough_turn }
 import ./needle { degree }
-import ./sheets { Sheet }
 
-fn on_trio(flicks: [Flick]) -> List<Entry> { of(Attempt.replay(Sheet.first.pins(), flicks)) }
+fn entries_of(flicks: [Flick]) -> List<Entry> { of(on_trio(flicks)) }
 
 fn blocked(entries: [Entry]) -> List<Bool> { entries.map(entry => entry.is_blocked) }
 
-expect on_trio([]).is_empty()
+expect entries_of([]).is_empty()
 
 test "each flick has the cells that it added, and the net rotation after it" {
-  entries = on_trio(rough_turn())
-  expect entries.map(entry => entry.tap) == rough_turn()
+  entries = entries_of(rough_turn)
+  expect entries.map(entry => entry.tap) == rough_turn
   expect entries.map(entry => entry.cells) == [11_863, 2_263, 1_416, 1_342, 169, 1_823]
   expect entries.map(entry => entry.rotation.abs() / degree) == [50, 61, 110, 125, 132, 184]
   expect not blocked(entries).has(true)
 }
 
 test "the cells add up to the score at every frame of a glide" {
-  var turn = Attempt.replay(Sheet.first.pins(), rough_turn()[..2])
-  expect turn.flick(rough_turn()[2])
+  var turn = on_trio(rough_turn[..2])
+  expect turn.flick(rough_turn[2])
   while not turn.is_resting() {
     _ = turn.advance(0.05)
     expect of(turn).sum(entry => entry.cells) == turn.blot.area
@@ -27,11 +26,11 @@ test "the cells add up to the score at every frame of a glide" {
 }
 
 test "a flick into a pin that the needle leans on is blocked, but not the one that got there" {
-  expect blocked(on_trio(flicks_of("100.-90.60_100.-90.60_100.-90.50"))) == [false, false, true]
+  expect blocked(entries_of(flicks_of("100.-90.60_100.-90.60_100.-90.50"))) == [false, false, true]
 }
 
 test "a flick into the edge is blocked, and a free one away from it isn't" {
-  entries = on_trio(flicks_of("50.0.100_50.0.100_50.180.30"))
+  entries = entries_of(flicks_of("50.0.100_50.0.100_50.180.30"))
   expect blocked(entries) == [false, true, false] and entries[2].cells == 0
 }
 
@@ -43,12 +42,12 @@ test "on open paper no flick is blocked, however gentle" (tap: Flick) {
 
 test "at the edge, a flick is blocked if it would otherwise have gone a cell" {
   // These would go 0.72 and 1.125 cells.
-  expect blocked(on_trio(flicks_of("50.0.100_50.0.4_50.0.5"))) == [false, false, true]
+  expect blocked(entries_of(flicks_of("50.0.100_50.0.4_50.0.5"))) == [false, false, true]
 }
 
 test "a flick that's stopped after a cell or two isn't blocked" {
   // Sliding back 1.62 cells leaves room for just that much.
-  expect blocked(on_trio(flicks_of("50.0.100_50.180.6_50.0.100"))) == [false, false, false]
+  expect blocked(entries_of(flicks_of("50.0.100_50.180.6_50.0.100"))) == [false, false, false]
 }
 
 test "a swing isn't blocked for leaving one end where it was" {
@@ -79,5 +78,6 @@ test "a flick that's made again is marked only once it has got to its catch" {
 
 test "a glide that ends before its catch isn't marked" {
   // Each slide takes 113 steps.
-  expect caught(on_trio(flicks_of("50.0.50.c113_50.180.50.c112_50.0.50"))) == [false, true, false]
+  expect caught(entries_of(flicks_of("50.0.50.c113_50.180.50.c112_50.0.50")))
+    == [false, true, false]
 }

@@ -1,9 +1,9 @@
-import ./helpers { flicks_of, rough_turn }
+import ./helpers { flicks_of, on_trio, rough_turn }
 import ./ledger
 import ./needle { degree }
 import ./sheets { Sheet }
 
-fn rough() -> Attempt { Attempt.replay(Sheet.first.pins(), rough_turn()) }
+fn rough() -> Attempt { on_trio(rough_turn) }
 
 fn tap_of(written: Str) -> Flick { flicks_of(written)[0] }
 
@@ -41,7 +41,7 @@ test "the flicks after the turn is complete are dropped" {
 }
 
 test "a blocked flick moves once an earlier change has made room for it" {
-  stuck = Attempt.replay(Sheet.first.pins(), flicks_of("100.-90.60_100.-90.60_100.-90.50"))
+  stuck = on_trio(flicks_of("100.-90.60_100.-90.60_100.-90.50"))
   entries = ledger.of(apply(stuck, 0, :replace(tap_of("100.-90.30"))).turn)
   expect entries.map(entry => entry.cells) == [3_665, 13_646, 5_211]
   expect not entries.any(entry => entry.is_blocked)

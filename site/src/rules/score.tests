@@ -1,7 +1,7 @@
 import math { pi }
 import ./computer
+import ./helpers { better_turn, flicks_of, good_turn, on_trio, rough_turn }
 import ./needle
-import ./notation
 import ./rework
 
 expect circle_area == (pi * needle.half_length * needle.half_length).round().to_int()
@@ -9,23 +9,12 @@ expect triangle_area == (needle.length * needle.length / 3.0.sqrt()).round().to_
 
 expect [23_093, 23_094, 31_415, 31_416].map(stars) == [3, 2, 2, 1]
 
-fn on_trio(written: Str) -> Attempt {
-  flicks = notation.parse_flicks(written) else panic("the flicks are misspelled")
-  Attempt.replay(Sheet.first.pins(), flicks)
-}
-
 // These stain 17,357, 16,155 and 16,097 cells.
-fn good() -> Attempt {
-  on_trio("21.-85.55_8.-173.37_82.123.54_89.9.38_21.-7.29_16.-108.57")
-}
+fn good() -> Attempt { on_trio(good_turn) }
+fn better() -> Attempt { on_trio(better_turn) }
+fn smallest() -> Attempt { on_trio(computer.turn(:first)) }
 
-fn better() -> Attempt {
-  on_trio("20.144.55_100.-177.24_76.-145.49_87.-7.42_19.28.45_11.156.70_83.-132.47")
-}
-
-fn smallest() -> Attempt { Attempt.replay(Sheet.first.pins(), computer.turn(:first)) }
-
-fn unfinished() -> Attempt { on_trio("21.-85.55") }
+fn unfinished() -> Attempt { on_trio(good_turn[..1]) }
 
 test "only a smaller, complete turn replaces a best" {
   var bests = Bests()
@@ -33,7 +22,7 @@ test "only a smaller, complete turn replaces a best" {
   expect bests.on(:first) is none
 
   bests.offer(:first, good())
-  expect bests.on(:first) == Best { area: 17_357, flicks: good().flicks }
+  expect bests.on(:first) == Best { area: 17_357, flicks: good_turn }
 
   for turn in [smallest(), better(), smallest(), unfinished()] { bests.offer(:first, turn) }
   expect bests.on(:first) == Best { area: 16_097, flicks: smallest().flicks, margin: 1_260 }
@@ -63,7 +52,7 @@ test "a borrowed turn sets a best only when it's smaller than the turn that was 
 test "a borrowed turn that's been improved still has to beat the player's best" {
   var bests = Bests()
   bests.offer(:first, smallest())
-  bests.offer(:first, Attempt.replay(Sheet.first.pins(), better().flicks, borrowed_area: 17_357))
+  bests.offer(:first, Attempt.replay(Sheet.first.pins(), better_turn, borrowed_area: 17_357))
   expect bests.on(:first)?.area == 16_097
 }
 
@@ -79,7 +68,7 @@ test "earned bests read back as they were saved" {
 
 test "a best keeps its catch, and a flick with none is saved as it always was" {
   var bests = Bests()
-  bests.offer(:first, on_trio("20.-90.55_10.-170.35_80.120.55_90.10.40_20.-10.30_15.-110.60.c130"))
+  bests.offer(:first, on_trio(rough_turn[..5] + flicks_of("15.-110.60.c130")))
   text = json.encode(bests)
   expect text.contains(`"strength":30},{"place":15,"angle":-110,"strength":60,"caught_after":130}]`)
   expect Bests.read(text) == bests
@@ -91,14 +80,14 @@ fn read_back(saved: [(Text, Best)]) -> Bests {
 }
 
 test "a saved area that's wrong is measured again, and its margin is forgotten" {
-  wrong = Best { area: each(0, 17_356, 17_358), flicks: good().flicks, margin: 5 }
-  expect read_back([("first", wrong)]).on(:first) == Best { area: 17_357, flicks: good().flicks }
+  wrong = Best { area: each(0, 17_356, 17_358), flicks: good_turn, margin: 5 }
+  expect read_back([("first", wrong)]).on(:first) == Best { area: 17_357, flicks: good_turn }
 }
 
 test "saved flicks that aren't a whole turn on their sheet lose that best, and no other" {
   whole = computer.turn(:gate)
-  flicks = each(whole[..0], whole[..3], whole + [whole[0]], good().flicks)
-  earned = Best { area: 17_357, flicks: good().flicks }
+  flicks = each(whole[..0], whole[..3], whole + [whole[0]], good_turn)
+  earned = Best { area: 17_357, flicks: good_turn }
   bests = read_back([("gate", Best { area: 16_590, flicks }), ("first", earned)])
   expect bests.on(:gate) is none and bests.on(:first) == earned
 }
