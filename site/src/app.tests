@@ -1,5 +1,5 @@
 import test_tabs { BrowserTab, css, open_tab, wait }
-import ./helpers { canvas, drag, has_arrow, in_pixels, is_inked, point, pull, text_of }
+import ./helpers { canvas, color_at, drag, has_arrow, in_pixels, is_inked, point, pull, text_of }
 
 with test_tabs
 
@@ -66,7 +66,7 @@ test "a pull forecasts the turn and the ink, and letting go gives just that" {
     and text_of(tab, "#turned") == "0°"
   cost = text_of(tab, "#next-area")
   expect 9_375 <= (cost.replace(",", "").to_int() else 0) <= 9_375 + 569
-  tint = tab.color_at(canvas(), in_pixels(tab, 70.0), in_pixels(tab, -40.0))
+  tint = color_at(tab, 70.0, -40.0)
   expect tint.r > tint.b + 100 and not is_inked(tab, 70.0, -40.0)
 
   tab.pointer_up()
@@ -102,7 +102,7 @@ test "the whole paper is on the screen, and nothing runs off the side" {
 }
 
 fn is_solid(tab: BrowserTab, x: F64, y: F64) -> Bool {
-  color = tab.color_at(canvas(), in_pixels(tab, x), in_pixels(tab, y))
+  color = color_at(tab, x, y)
   color.a > 150 and color.r > 110
 }
 

@@ -1,28 +1,12 @@
 import random
-import test_tabs { BrowserTab, css, open_tab, wait }
+import test_tabs { open_tab }
 import ./helpers {
-  best, dial, gauges, play, replace_flick, rough_link, sheet, tab_after_rough_turn, text_of,
+  best, dial, gauges, is_borrowed, play, remove_flick, replace_flick, rough_link, sheet,
+  tab_after_rough_turn, text_of, trio_stars,
 }
 import ./rules/helpers as rules { rough_turn }
 
 with test_tabs
-
-fn is_borrowed(tab: BrowserTab) -> Bool { tab.count(css("#borrowed")) > 0 }
-
-fn stars(tab: BrowserTab) -> Text? {
-  tab.attribute(css("[role=tab]:first-child .stars"), "aria-label")
-}
-
-fn remove_flick(tab: BrowserTab, number: Int) {
-  tab.click("Rework flick {number}")
-  tab.click("Remove")
-}
-
-fn reload(tab: BrowserTab) {
-  tab.reload()
-  if tab.is_visible("My turn") { tab.click("My turn") }
-  wait(2s)
-}
 
 test "the player's best can be worked on and beaten" {
   tab = tab_after_rough_turn()
@@ -50,10 +34,12 @@ test "the computer's turn sets no best and adds no stars until it's smaller" {
   expect text_of(tab, "#borrowed")
     == "This turn is borrowed. It sets no best and adds no stars unless it ends under 16,097 cells."
   replace_flick(tab, 7, 20, 73, 45)
-  expect text_of(tab, ".stamp b") == "16,099" and best(tab) == "" and stars(tab) == "0 of 3 stars"
+  expect text_of(tab, ".stamp b") == "16,099"
+    and best(tab) == ""
+    and trio_stars(tab) == "0 of 3 stars"
   tab.click("Undo")
   replace_flick(tab, 1, 81, -39, 46)
-  expect best(tab) == "16,094" and stars(tab) == "3 of 3 stars"
+  expect best(tab) == "16,094" and trio_stars(tab) == "3 of 3 stars"
   expect text_of(tab, "#borrowed, #against-best")
     == "This turn was borrowed at 16,097 cells, and beats that by 3.|It's your best on this sheet so far."
 }
@@ -64,7 +50,8 @@ test "a friend's turn is still borrowed after a reload, but not after a clean sh
   tab.set_frame_rate(10)
   tab.click("Work on this")
   remove_flick(tab, 6)
-  reload(tab)
+  tab.reload()
+  tab.click("My turn")
   dial(tab, 15, -110, 55)
   expect text_of(tab, ".stamp b") == "18,876" and best(tab) == "" and is_borrowed(tab)
   tab.click("Clean sheet")
@@ -102,13 +89,13 @@ test "a complete borrowed turn outlasts a change of sheet and a reload, right ba
   tab.click(sheet("Gate"))
   expect not is_borrowed(tab)
   tab.click(sheet("Trio"))
-  reload(tab)
+  tab.reload()
   expect text_of(tab, ".stamp b") == "16,097" and is_borrowed(tab) and best(tab) == ""
   for _ in 0..7 { tab.press("u") }
-  reload(tab)
+  tab.reload()
   expect gauges(tab) == "0°|0|cells, in 0 flicks" and is_borrowed(tab)
   tab.click("Clean sheet")
-  reload(tab)
+  tab.reload()
   expect not is_borrowed(tab)
 }
 
@@ -119,7 +106,7 @@ test "a tab that only reopens a borrowed turn doesn't save it over another tab's
   expect is_borrowed(onlooker)
   one.click("Clean sheet")
   dial(one, 50, 0, 50)
-  reload(one)
+  one.reload()
   expect text_of(one, "#area") == "313" and not is_borrowed(one)
 }
 
@@ -127,7 +114,7 @@ test "a turn that's saved by an older version of the page is the player's own" {
   tab = open_tab("/")
   tab.click("Work on this: Computer")
   tab.store(:local, "unfinished", `{"first":[{"place":50,"angle":0,"strength":50}]}`)
-  reload(tab)
+  tab.reload()
   expect text_of(tab, "#area") == "313" and not is_borrowed(tab)
 }
 
@@ -136,7 +123,7 @@ test "a borrowed turn whose saved text is damaged is lost, and not made the play
   tab.click("Work on this: Computer")
   remove_flick(tab, 7)
   tab.store(:local, "borrowed", each("nonsense", `{"first":{"flicks":[]}}`))
-  reload(tab)
+  tab.reload()
   expect text_of(tab, "#area") == "0"
 }
 
@@ -151,7 +138,7 @@ test "no mix of steps in two tabs makes the computer's turn a best" {
     match rng.below(8) {
       0 => tab.press("u")
       1 => tab.press("r")
-      2 => reload(tab)
+      2 => tab.reload()
       3 => tab.set_storage_full(rng.below(2) == 0)
       _ if flicks == "cells, in 7 flicks" and tab.is_enabled("Rework flick 7") => {
         remove_flick(tab, 7)

@@ -29,7 +29,6 @@ fn expect_a_caught_slide(tab: BrowserTab, area: Int) {
 // Plays five flicks, and leaves a sixth gliding. Left alone, it would overshoot.
 fn tab_in_the_last_swing() -> BrowserTab {
   tab = tab_with_saved(rough_turn[..5])
-  wait(2s)
   expect gauges(tab) == opening
   set_sliders(tab, 15, -110, 60)
   tab.set_frame_rate(60)
@@ -221,7 +220,6 @@ test "a borrowed turn whose new flick is caught is saved so, and stays borrowed"
   tab.press("s")
   caught = gauges(tab)
   tab.reload()
-  wait(2s)
   expect gauges(tab) == caught and tab.count(css(".caught")) == 1 and best(tab) == ""
   expect text_of(tab, "#borrowed").ends_with("unless it ends under 16,097 cells.")
 }

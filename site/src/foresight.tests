@@ -1,6 +1,6 @@
 import test_tabs { BrowserTab, open_tab, wait }
 import ./helpers {
-  best, canvas, in_pixels, is_inked, play, pull, set_sliders, tab_after_rough_turn, text_of,
+  best, is_inked, is_tinted, play, pull, set_sliders, tab_after_rough_turn, text_of,
 }
 import ./rules/helpers as rules { flicks_of }
 
@@ -9,11 +9,6 @@ with test_tabs
 fn forecast(tab: BrowserTab) -> Text {
   wait(1s)
   text_of(tab, "#advice")
-}
-
-fn is_tinted(tab: BrowserTab, x: F64, y: F64) -> Bool {
-  color = tab.color_at(canvas(), in_pixels(tab, x), in_pixels(tab, y))
-  color.a > 30 and color.r > color.b + 100
 }
 
 test "the forecast of a change is the whole turn, and it sets no best" {
@@ -55,8 +50,8 @@ test "its shape has the later flicks, from where the needle would then lie" {
   // The slide would go 112½ cells right instead of left, and the shove after it 72 cells up.
   pull(tab, (0.0, 0.0), (-85.0, 0.0))
   wait(1s)
-  expect is_tinted(tab, 180.0, -40.0) and not is_tinted(tab, -180.0, -40.0)
-  expect not is_tinted(tab, 180.0, -80.0)
+  expect is_tinted(tab, :forecast, 180.0, -40.0) and not is_tinted(tab, :forecast, -180.0, -40.0)
+  expect not is_tinted(tab, :forecast, 180.0, -80.0)
   foreseen = text_of(tab, "#next-area")
   tab.pointer_up()
   expect is_inked(tab, 180.0, -40.0) and foreseen == "→ " + text_of(tab, "#area")

@@ -1,6 +1,6 @@
 import random
-import test_tabs { BrowserTab, css, open_tab, wait }
-import ./helpers { canvas, dial, drag, in_pixels, is_inked, pull, sheet, text_of }
+import test_tabs { css, open_tab, wait }
+import ./helpers { color_at, dial, drag, is_inked, pull, sheet, text_of, two_turns }
 
 with test_tabs
 
@@ -74,10 +74,10 @@ test "a flick that's undone in its glide goes on gliding when it's redone" {
 test "each sheet has its own pins, ink and Undo" {
   tab = open_tab("/")
   drag(tab, (0.0, 0.0), (-85.0, 0.0))
-  expect tab.color_at(canvas(), in_pixels(tab, 55.0), in_pixels(tab, -55.0)).a < 100
+  expect color_at(tab, 55.0, -55.0).a < 100
   tab.click(sheet("Posts"))
   expect text_of(tab, "#area") == "0" and tab.is_disabled("Undo")
-  brass = tab.color_at(canvas(), in_pixels(tab, 55.0), in_pixels(tab, -55.0))
+  brass = color_at(tab, 55.0, -55.0)
   expect brass.a == 255 and brass.r > brass.b + 80
 
   // With no pin in the way, this would be 84°.
@@ -103,19 +103,9 @@ test "an unfinished turn outlasts a reload, and can still be undone" {
   drag(tab, (0.0, 0.0), (-85.0, 0.0))
   drag(tab, (212.0, 0.0), (212.0, 85.0))
   tab.reload()
-  wait(2s)
   expect text_of(tab, "#flicks") == "cells, in 2 flicks" and text_of(tab, "#turned") == "48°"
   tab.click("Undo")
   expect text_of(tab, "#area") == "313"
-}
-
-// The flicks, the ink and the rotation on two of the sheets.
-fn figures(tab: BrowserTab) -> List<Text> {
-  ["Gate", "Trio"].map(title => {
-    tab.click(sheet(title))
-    wait(2s)
-    text_of(tab, "#flicks, #area, #turned")
-  })
 }
 
 test "whatever has been done, each sheet is the same after a reload" {
@@ -139,12 +129,17 @@ test "whatever has been done, each sheet is the same after a reload" {
     }
   }
 
-  before = figures(tab)
+  // The player lets any glide end. The onlooker mustn't save its clean sheets by looking at them.
+  for looking in [tab, onlooker] {
+    for title in ["Gate", "Trio"] {
+      looking.click(sheet(title))
+      wait(2s)
+    }
+  }
 
-  // A tab that only looks at a sheet mustn't save its own clean one over it.
-  _ = figures(onlooker)
+  before = two_turns(tab)
   tab.reload()
-  expect figures(tab) == before
+  expect two_turns(tab) == before
 }
 
 test "two tabs keep each other's sheets, and on the same sheet the later change is kept" {
@@ -154,7 +149,7 @@ test "two tabs keep each other's sheets, and on the same sheet the later change 
   one.click(sheet("Gate"))
   dial(one, 50, 0, 40)
   other.reload()
-  expect figures(other) == ["0°|273|cells, in 1 flick", "0°|313|cells, in 1 flick"]
+  expect two_turns(other) == ["0°|273|cells, in 1 flick", "0°|313|cells, in 1 flick"]
 }
 
 test "an unfinished turn that's damaged gives a clean sheet" {

@@ -1,13 +1,13 @@
-import json
 import random
 import test_tabs { BrowserTab, css, open_tab, wait }
 import ./helpers {
-  best, dial, gauges, opening, play, play_into_last_glide, point, sheet, tab_with_saved, text_of,
+  best, dial, gauges, opening, play, play_into_last_glide, point, sheet, store_turn, tab_with_saved,
+  text_of,
 }
 import ./rules/attempt { Attempt }
 import ./rules/computer
 import ./rules/flick { Flick }
-import ./rules/helpers as rules { rough_turn }
+import ./rules/helpers as rules { flicks_of, repeated, rough_turn }
 import ./rules/notation { Turn }
 import ./rules/sheets { Sheet }
 
@@ -78,12 +78,7 @@ test "no press, Undo or Redo changes a flick of any saved turn, on any sheet" {
 
   tab = open_tab("/")
   tab.set_frame_rate(10)
-  if each(true, false) {
-    tab.store(:local, "unfinished", "\{\"{on.name}\":{json.encode(flicks)}}")
-  } else {
-    tab.store(:local, "borrowed", "\{\"{on.name}\":\{\"area\":1,\"flicks\":{json.encode(flicks)}}}")
-  }
-
+  store_turn(tab, on, flicks, borrowed_area: each<Int?>(none, 1))
   tab.reload()
   tab.click(sheet(on.title))
   for (key, count) in [("s", 3), ("u", 2), ("u", 1), ("r", 2), ("r", 3)] {
@@ -103,8 +98,7 @@ test "no press, Undo or Redo changes a flick of any saved turn, on any sheet" {
 test "a saved turn that's complete sets its best on any sheet, even when a link opens the page" {
   tab = open_tab("/")
   tab.set_frame_rate(10)
-  turns = Map.of([Sheet.first, Sheet.gate], on => ("{on.name}", computer.turn(on)))
-  tab.store(:local, "unfinished", json.encode(turns))
+  for on in [Sheet.first, Sheet.gate] { store_turn(tab, on, computer.turn(on)) }
   tab.visit("/?turn={notation.write(Turn { sheet: :gate, flicks: computer.turn(:gate) })}")
   expect tab.count(css("[role=tab] [aria-label='3 of 3 stars']")) == 2 and best(tab) == "16,590"
   tab.click(sheet("Trio"))
@@ -121,7 +115,7 @@ test "coming back to a complete turn doesn't erase what another tab has saved si
 }
 
 test "a long turn reopens with its last flick in sight in the list" {
-  tab = tab_with_saved(List.filled(20, Flick { place: 50, angle: 0, strength: 5 }))
+  tab = tab_with_saved(repeated(flicks_of("50.0.5"), 20))
   newest = tab.bounding_box(css("#flick-list td[data-label=Flick]", text: "20"))
   expect newest.overlaps(tab.bounding_box(css("#flick-list")))
 }

@@ -1,5 +1,5 @@
 import test_tabs { BrowserTab, open_tab, wait }
-import ./helpers { dial, drag, has_arrow, play, sheet, text_of }
+import ./helpers { best, dial, drag, has_arrow, play, sheet, text_of }
 import ./rules/helpers as rules { good_turn }
 
 with test_tabs
@@ -56,7 +56,7 @@ test "Show me plays the computer's turn, which doesn't become the player's best"
   tab.click("Show me")
   wait(15s)
   expect tab.is_visible("The computer's turn") and text_of(tab, ".stamp b") == "16,590"
-  expect text_of(tab, "#yardstick-best .cells") == ""
+  expect best(tab) == ""
 }
 
 test "a replay shows each flick's arrow before it's made" {

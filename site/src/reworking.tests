@@ -1,9 +1,9 @@
 import test_tabs { css, open_tab, wait }
 import ./helpers {
   best, canvas, dial, gauges, in_pixels, is_inked, listed, play, pull, replace_flick, set_sliders,
-  sheet, tab_after_rough_turn, text_of,
+  sheet, tab_after_rough_turn, tab_with_saved, text_of,
 }
-import ./rules/helpers as rules { flicks_of }
+import ./rules/helpers as rules { flicks_of, repeated }
 
 with test_tabs
 
@@ -72,7 +72,6 @@ test "a turn that a removal leaves unfinished is saved, and can be played on" {
   tab.click("Remove")
   expect gauges(tab) == "178°|20,610|cells, in 5 flicks" and tab.is_visible("Flick")
   tab.reload()
-  wait(2s)
   expect gauges(tab) == "178°|20,610|cells, in 5 flicks" and best(tab) == "18,876"
   dial(tab, 50, 0, 10)
   expect text_of(tab, "#flicks") == "cells, in 6 flicks"
@@ -192,13 +191,7 @@ test "on a phone, a tap on a row brings back the paper, and the sliders stay sti
 
 test "a turn of 200 flicks can be reworked at either end" {
   set_time_limit(120s)
-  tab = open_tab("/")
-  there = `{"place":50,"angle":0,"strength":20}`
-  back = `{"place":50,"angle":180,"strength":20}`
-  flicks = List.filled(100, "{there},{back}").join(",")
-  tab.store(:local, "unfinished", "\{\"first\":[{flicks}]}")
-  tab.reload()
-  wait(1s)
+  tab = tab_with_saved(repeated(flicks_of("50.0.20_50.180.20"), 100))
   for (key, number) in [("n", "1"), ("p", "200")] {
     tab.press("escape")
     tab.press(key)

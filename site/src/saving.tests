@@ -1,6 +1,6 @@
 import random
 import test_tabs { BrowserTab, css, open_tab, wait }
-import ./helpers { canvas, dial, gauges, replace_flick, sheet, text_of }
+import ./helpers { canvas, dial, gauges, replace_flick, sheet, text_of, two_turns }
 
 with test_tabs
 
@@ -24,14 +24,6 @@ test "a turn that can't be saved gets one warning, until a save works" {
   expect warnings(tab).is_empty()
   tab.reload()
   expect gauges(tab) == "110°|15,542|cells, in 3 flicks" and warnings(tab).is_empty()
-}
-
-// The turns on two of the sheets, and whether each is borrowed.
-fn turns(tab: BrowserTab) -> List<Text> {
-  ["Gate", "Trio"].map(title => {
-    tab.click(sheet(title))
-    text_of(tab, "#area, #flicks, #borrowed")
-  })
 }
 
 // Changes the turn in one of the ways that a player can.
@@ -61,7 +53,7 @@ test "after any step, either the player is warned or leaving would lose no turn"
     take_a_step(tab, rng.below(8))
     if warnings(tab).is_empty() {
       later.reload()
-      expect turns(later) == turns(tab)
+      expect two_turns(later) == two_turns(tab)
     } else {
       expect is_full and warnings(tab) == [warning]
     }

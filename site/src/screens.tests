@@ -1,7 +1,8 @@
 // The page on touch screens, where a swipe on the paper never scrolls.
 import random
 import test_tabs { BoundingBox, BrowserTab, css, open_blank_tab, wait }
-import ./helpers { canvas, rough_link, set_sliders }
+import ./helpers { canvas, rough_link, set_sliders, store_turn }
+import ./rules/helpers as rules { flicks_of, repeated }
 
 with test_tabs
 
@@ -133,10 +134,8 @@ test "on a small phone, swipes get past a long list, and to the end of the help"
   set_time_limit(120s)
   (width, height) = each((568, 320), (320, 568))
   phone = open_phone("/", width, height)
-  flicks = List.filled(20, `{"place":50,"angle":0,"strength":5}`).join(",")
-  phone.tab.store(:local, "unfinished", "\{\"first\":[{flicks}]}")
+  store_turn(phone.tab, :first, repeated(flicks_of("50.0.5"), 20))
   phone.tab.reload()
-  wait(1s)
   _ = phone.swipe_to_end(true)
   phone.swipe_to("Help")
   phone.tab.tap("Help")

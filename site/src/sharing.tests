@@ -1,5 +1,5 @@
 import test_tabs { open_tab, wait }
-import ./helpers { play, sheet, text_of }
+import ./helpers { best, play, sheet, text_of }
 import ./rules/helpers as rules { good_turn }
 
 with test_tabs
@@ -20,7 +20,7 @@ test "a friend who opens a link sees the turn and can try to beat it, but isn't 
   expect text_of(friend, "#area") == "17,357"
   friend.click("My turn")
   expect text_of(friend, "#area") == "0" and text_of(friend, "#yardstick-friend .cells") == "17,357"
-  expect text_of(friend, "#yardstick-best .cells") == ""
+  expect best(friend) == ""
   friend.click(sheet("Gate"))
   expect text_of(friend, "#yardstick-friend .cells") == ""
 }

@@ -1,12 +1,8 @@
-import test_tabs { BrowserTab, css, open_tab, wait }
-import ./helpers { play, play_into_last_glide, play_up_to_last, sheet, text_of }
+import test_tabs { css, open_tab, wait }
+import ./helpers { best, play, play_into_last_glide, play_up_to_last, sheet, text_of, trio_stars }
 import ./rules/helpers as rules { better_turn, good_turn }
 
 with test_tabs
-
-fn first_sheet_stars(tab: BrowserTab) -> Text? {
-  tab.attribute(css("[role=tab]:first-child .stars"), "aria-label")
-}
 
 test "a turn isn't complete until the needle rests, and then it's measured" {
   set_time_limit(120s)
@@ -15,10 +11,10 @@ test "a turn isn't complete until the needle rests, and then it's measured" {
   expect text_of(tab, "#advice") == "This flick completes the turn."
   tab.click("Flick")
   wait(500ms)
-  expect not tab.is_visible("Try again") and first_sheet_stars(tab) == "0 of 3 stars"
+  expect not tab.is_visible("Try again") and trio_stars(tab) == "0 of 3 stars"
 
   wait(1s)
-  expect tab.is_visible("Try again") and first_sheet_stars(tab) == "3 of 3 stars"
+  expect tab.is_visible("Try again") and trio_stars(tab) == "3 of 3 stars"
   expect text_of(tab, "#area") == "17,357" and text_of(tab, ".stamp b") == "17,357"
   expect text_of(tab, "#against-shapes")
     == "That's 44% less than the circle, and 24% less than the triangle."
@@ -36,7 +32,7 @@ test "a best outlasts a reload, and only a smaller blot replaces it" {
   tab = open_tab("/")
   play(tab, good_turn)
   tab.reload()
-  expect first_sheet_stars(tab) == "3 of 3 stars"
+  expect trio_stars(tab) == "3 of 3 stars"
   play(tab, better_turn)
   expect text_of(tab, "#against-best") == "It's your best on this sheet, by 1,202 cells."
   tab.click("Try again")
@@ -69,11 +65,11 @@ test "a saved best that its flicks don't make earns no stars, and can't keep a r
   tab = open_tab("/")
   tab.store(:local, "bests", `{"by_sheet":{"first":{"area":0,"flicks":[]}}}`)
   tab.reload()
-  expect first_sheet_stars(tab) == "0 of 3 stars" and text_of(tab, "#yardstick-best .cells") == ""
+  expect trio_stars(tab) == "0 of 3 stars" and best(tab) == ""
   play(tab, good_turn)
   expect text_of(tab, "#against-best") == "It's your best on this sheet so far."
   tab.reload()
-  expect text_of(tab, "#yardstick-best .cells") == "17,357"
+  expect best(tab) == "17,357"
 }
 
 test "a turn that's put aside in its last glide counts when it ends, and only on its own sheet" {
@@ -82,13 +78,13 @@ test "a turn that's put aside in its last glide counts when it ends, and only on
   play_into_last_glide(tab, good_turn)
   tab.click(sheet("Gate"))
   wait(2s)
-  expect text_of(tab, "#area") == "0" and first_sheet_stars(tab) == "0 of 3 stars"
+  expect text_of(tab, "#area") == "0" and trio_stars(tab) == "0 of 3 stars"
 
   tab.click(sheet("Trio"))
   wait(2s)
-  expect text_of(tab, "#area") == "17,357" and text_of(tab, "#yardstick-best .cells") == "17,357"
+  expect text_of(tab, "#area") == "17,357" and best(tab) == "17,357"
   tab.click(sheet("Gate"))
-  expect text_of(tab, "#yardstick-best .cells") == "" and first_sheet_stars(tab) == "3 of 3 stars"
+  expect best(tab) == "" and trio_stars(tab) == "3 of 3 stars"
 }
 
 test "a turn still counts if its tab is closed during its last glide" {
@@ -98,6 +94,5 @@ test "a turn still counts if its tab is closed during its last glide" {
   tab.close()
 
   later = open_tab("/")
-  wait(2s)
-  expect text_of(later, "#yardstick-best .cells") == "17,357" and later.is_visible("Try again")
+  expect best(later) == "17,357" and later.is_visible("Try again")
 }

@@ -1,13 +1,8 @@
-import test_tabs { BrowserTab, css, open_tab }
-import ./helpers { canvas, dial, in_pixels, play, text_of }
+import test_tabs { css, open_tab }
+import ./helpers { best, dial, is_inked, is_tinted, play, sheet, text_of }
 import ./rules/helpers as rules { good_turn }
 
 with test_tabs
-
-fn is_traced(tab: BrowserTab, x: F64, y: F64) -> Bool {
-  color = tab.color_at(canvas(), in_pixels(tab, x), in_pixels(tab, y))
-  color.a > 40 and color.r > color.b + 100
-}
 
 test "each shape says how far under or over it the ink is" {
   tab = open_tab("/")
@@ -27,29 +22,29 @@ test "each shape says how far under or over it the ink is" {
 test "one shape at a time can be traced on the paper, at its true size" {
   tab = open_tab("/")
   tab.click(css("#yardstick-circle button"))
-  expect is_traced(tab, -68.0, 68.0) and not is_traced(tab, -73.0, 73.0)
+  expect is_tinted(tab, :tracing, -68.0, 68.0) and not is_tinted(tab, :tracing, -73.0, 73.0)
   tab.click(css("#yardstick-triangle button"))
-  expect is_traced(tab, 1.0, -190.0) and is_traced(tab, -104.0, -12.0)
-  expect not is_traced(tab, -68.0, 68.0) and not is_traced(tab, -66.0, -95.0)
+  expect is_tinted(tab, :tracing, 1.0, -190.0) and is_tinted(tab, :tracing, -104.0, -12.0)
+  expect not is_tinted(tab, :tracing, -68.0, 68.0) and not is_tinted(tab, :tracing, -66.0, -95.0)
   tab.click(css("#yardstick-triangle button"))
-  expect not is_traced(tab, 1.0, -190.0)
+  expect not is_tinted(tab, :tracing, 1.0, -190.0)
 }
 
 test "the player's best is traced where its ink was, and only on its own sheet" {
   set_time_limit(120s)
   tab = open_tab("/")
   play(tab, good_turn)
-  expect text_of(tab, "#yardstick-best .cells") == "17,357"
+  expect best(tab) == "17,357"
   places = [-90.0, -60.0, -30.0, 30.0, 60.0].flat_map(x => [(x, -60.0), (x, -15.0), (x, 20.0)])
-  inked = places.map(((x, y)) => helpers.is_inked(tab, x, y))
+  inked = places.map(((x, y)) => is_inked(tab, x, y))
   expect inked.has(true) and inked.has(false)
 
   tab.reload()
   tab.click(css("#yardstick-best .tile"))
-  expect places.map(((x, y)) => is_traced(tab, x, y)) == inked
-  tab.click(helpers.sheet("Gate"))
-  expect text_of(tab, "#yardstick-best .cells") == ""
-  expect not places.any(((x, y)) => is_traced(tab, x, y))
+  expect places.map(((x, y)) => is_tinted(tab, :tracing, x, y)) == inked
+  tab.click(sheet("Gate"))
+  expect best(tab) == ""
+  expect not places.any(((x, y)) => is_tinted(tab, :tracing, x, y))
 }
 
 test "the cards share one scale, at which the widest shape just fits" {

@@ -21,6 +21,10 @@ pub fn flicks_of(written: Str) -> List<Flick> {
   notation.parse_flicks(written) else panic("the flicks are misspelled")
 }
 
+pub fn repeated(flicks: [Flick], times: Int) -> List<Flick> {
+  List.filled_by(flicks.size * times, i => flicks[i % flicks.size])
+}
+
 // Flicks the needle, and catches it this many seconds later.
 pub fn flick_and_catch(edit turn: Attempt, tap: Flick, seconds: F64) {
   expect turn.flick(tap)
