@@ -1,3 +1,4 @@
+// Work on this, and the terms on which someone else's turn is borrowed.
 import random
 import test_tabs { open_tab }
 import ./helpers {
@@ -97,34 +98,6 @@ test "a complete borrowed turn outlasts a change of sheet and a reload, right ba
   tab.click("Clean sheet")
   tab.reload()
   expect not is_borrowed(tab)
-}
-
-test "a tab that only reopens a borrowed turn doesn't save it over another tab's turn" {
-  one = open_tab("/")
-  one.click("Work on this: Computer")
-  onlooker = open_tab("/")
-  expect is_borrowed(onlooker)
-  one.click("Clean sheet")
-  dial(one, 50, 0, 50)
-  one.reload()
-  expect text_of(one, "#area") == "313" and not is_borrowed(one)
-}
-
-test "a turn that's saved by an older version of the page is the player's own" {
-  tab = open_tab("/")
-  tab.click("Work on this: Computer")
-  tab.store(:local, "unfinished", `{"first":[{"place":50,"angle":0,"strength":50}]}`)
-  tab.reload()
-  expect text_of(tab, "#area") == "313" and not is_borrowed(tab)
-}
-
-test "a borrowed turn whose saved text is damaged is lost, and not made the player's own" {
-  tab = open_tab("/")
-  tab.click("Work on this: Computer")
-  remove_flick(tab, 7)
-  tab.store(:local, "borrowed", each("nonsense", `{"first":{"flicks":[]}}`))
-  tab.reload()
-  expect text_of(tab, "#area") == "0"
 }
 
 test "no mix of steps in two tabs makes the computer's turn a best" {

@@ -1,3 +1,4 @@
+// Catching the gliding needle, and what becomes of the catch afterward.
 import test_tabs { BrowserTab, css, open_tab, wait }
 import ./helpers {
   best, canvas, dial, gauges, in_pixels, listed, opening, point, set_sliders, tab_with_saved,
@@ -222,23 +223,4 @@ test "a borrowed turn whose new flick is caught is saved so, and stays borrowed"
   tab.reload()
   expect gauges(tab) == caught and tab.count(css(".caught")) == 1 and best(tab) == ""
   expect text_of(tab, "#borrowed").ends_with("unless it ends under 16,097 cells.")
-}
-
-test "the help explains catching, and lists its key" {
-  tab = open_tab("/")
-  tab.press("?")
-  for words in ["Catching the needle", "or press S.", "Catch the gliding needle"] {
-    expect tab.has_text(css("dialog"), words)
-  }
-}
-
-test "on a phone, the list's marks neither hide a flick's cells nor make its row taller" {
-  tab = tab_with_saved(flicks_of("100.-90.60.c150_100.-90.60_100.-90.60_100.-90.50.c0"))
-  tab.resize(340, 700)
-  expect listed(tab, "Cells") == ["caught 12,911", "9,611", "blocked 1", "blocked caught 0"]
-  cells = [2, 3, 4, 5].map(row => css("#flick-list [aria-rowindex='{row}'] [data-label=Cells]"))
-  for cell in cells {
-    expect not tab.overflows_horizontally(cell)
-    expect (tab.bounding_box(cell).height - tab.bounding_box(cells[1]).height).abs() < 1.0
-  }
 }

@@ -1,7 +1,8 @@
 import random
 import test_tabs { css, open_tab, wait }
 import ./helpers {
-  canvas, dial, listed, play, replace_flick, set_sliders, tab_after_rough_turn, text_of,
+  canvas, dial, listed, play, replace_flick, set_sliders, tab_after_rough_turn, tab_with_saved,
+  text_of,
 }
 import ./rules/flick { Flick }
 import ./rules/helpers as rules { flicks_of, on_trio, rough_turn }
@@ -113,4 +114,15 @@ test "on a phone, a long list shows its newest flick, and moves neither the slid
   expect newest.overlaps(tab.bounding_box(css("#flick-list")))
   expect not tab.overflows_horizontally(css("html"))
   expect not tab.overflows_horizontally(css("#flick-list"))
+}
+
+test "on a phone, the list's marks neither hide a flick's cells nor make its row taller" {
+  tab = tab_with_saved(flicks_of("100.-90.60.c150_100.-90.60_100.-90.60_100.-90.50.c0"))
+  tab.resize(340, 700)
+  expect listed(tab, "Cells") == ["caught 12,911", "9,611", "blocked 1", "blocked caught 0"]
+  cells = [2, 3, 4, 5].map(row => css("#flick-list [aria-rowindex='{row}'] [data-label=Cells]"))
+  for cell in cells {
+    expect not tab.overflows_horizontally(cell)
+    expect (tab.bounding_box(cell).height - tab.bounding_box(cells[1]).height).abs() < 1.0
+  }
 }

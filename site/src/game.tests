@@ -1,6 +1,8 @@
-import random
 import test_tabs { css, open_tab, wait }
-import ./helpers { color_at, dial, drag, is_inked, pull, sheet, text_of, two_turns }
+import ./helpers {
+  best, color_at, dial, drag, is_inked, play_into_last_glide, pull, sheet, text_of, trio_stars,
+}
+import ./rules/helpers as rules { good_turn }
 
 with test_tabs
 
@@ -98,65 +100,17 @@ test "changing the sheet in the middle of a pull drops the needle" {
   expect tab.has_text(css("[aria-selected=true]"), "Gate") and text_of(tab, "#area") == "0"
 }
 
-test "an unfinished turn outlasts a reload, and can still be undone" {
-  tab = open_tab("/")
-  drag(tab, (0.0, 0.0), (-85.0, 0.0))
-  drag(tab, (212.0, 0.0), (212.0, 85.0))
-  tab.reload()
-  expect text_of(tab, "#flicks") == "cells, in 2 flicks" and text_of(tab, "#turned") == "48°"
-  tab.click("Undo")
-  expect text_of(tab, "#area") == "313"
-}
-
-test "whatever has been done, each sheet is the same after a reload" {
+test "a turn that's put aside in its last glide counts when it ends, and only on its own sheet" {
   set_time_limit(120s)
-  var rng = random.new(each(0..4))
-  (tab, onlooker) = (open_tab("/"), open_tab("/"))
-  onlooker.set_frame_rate(10)
-  tab.set_frame_rate(10)
-  for _ in 0..14 {
-    match rng.below(9) {
-      0 => tab.press("u")
-      1 => tab.press("c")
-      2 => tab.click(sheet("Trio"))
-      3 => tab.click(sheet("Gate"))
-      4 => tab.press("f")
-      5 => tab.click("Show me")
-      else => {
-        tab.press("escape")
-        dial(tab, rng.below(101), rng.below(361) - 180, 10 + rng.below(25))
-      }
-    }
-  }
-
-  // The player lets any glide end. The onlooker mustn't save its clean sheets by looking at them.
-  for looking in [tab, onlooker] {
-    for title in ["Gate", "Trio"] {
-      looking.click(sheet(title))
-      wait(2s)
-    }
-  }
-
-  before = two_turns(tab)
-  tab.reload()
-  expect two_turns(tab) == before
-}
-
-test "two tabs keep each other's sheets, and on the same sheet the later change is kept" {
-  (one, other) = (open_tab("/"), open_tab("/"))
-  dial(one, 100, -90, 40)
-  dial(other, 50, 0, 50)
-  one.click(sheet("Gate"))
-  dial(one, 50, 0, 40)
-  other.reload()
-  expect two_turns(other) == ["0°|273|cells, in 1 flick", "0°|313|cells, in 1 flick"]
-}
-
-test "an unfinished turn that's damaged gives a clean sheet" {
   tab = open_tab("/")
-  damaged = each("nonsense", `{"first":[{"place":1,"angle":1,"strength":0}]}`)
-  tab.store(:local, "unfinished", damaged)
-  tab.reload()
-  drag(tab, (0.0, 0.0), (-85.0, 0.0))
-  expect text_of(tab, "#area") == "313"
+  play_into_last_glide(tab, good_turn)
+  tab.click(sheet("Gate"))
+  wait(2s)
+  expect text_of(tab, "#area") == "0" and trio_stars(tab) == "0 of 3 stars"
+
+  tab.click(sheet("Trio"))
+  wait(2s)
+  expect text_of(tab, "#area") == "17,357" and best(tab) == "17,357"
+  tab.click(sheet("Gate"))
+  expect best(tab) == "" and trio_stars(tab) == "3 of 3 stars"
 }

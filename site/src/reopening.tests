@@ -1,13 +1,14 @@
+// What the page makes of the turns and the bests that it finds saved.
 import random
 import test_tabs { BrowserTab, css, open_tab, wait }
 import ./helpers {
-  best, dial, gauges, opening, play, play_into_last_glide, point, sheet, store_turn, tab_with_saved,
-  text_of,
+  best, dial, drag, gauges, is_borrowed, opening, play, play_into_last_glide, point, remove_flick,
+  sheet, store_turn, tab_with_saved, text_of, trio_stars,
 }
 import ./rules/attempt { Attempt }
 import ./rules/computer
 import ./rules/flick { Flick }
-import ./rules/helpers as rules { flicks_of, repeated, rough_turn }
+import ./rules/helpers as rules { flicks_of, good_turn, repeated, rough_turn }
 import ./rules/notation { Turn }
 import ./rules/sheets { Sheet }
 
@@ -105,17 +106,74 @@ test "a saved turn that's complete sets its best on any sheet, even when a link 
   expect text_of(tab, ".stamp b") == "16,097" and best(tab) == "16,097"
 }
 
-test "coming back to a complete turn doesn't erase what another tab has saved since" {
-  one = tab_with_saved(computer.turn(:first))
-  other = open_tab("/")
-  dial(other, 50, 0, 50)
-  for title in ["Gate", "Trio"] { one.click(sheet(title)) }
-  other.reload()
-  expect text_of(other, "#area") == "313"
-}
-
 test "a long turn reopens with its last flick in sight in the list" {
   tab = tab_with_saved(repeated(flicks_of("50.0.5"), 20))
   newest = tab.bounding_box(css("#flick-list td[data-label=Flick]", text: "20"))
   expect newest.overlaps(tab.bounding_box(css("#flick-list")))
+}
+
+test "an unfinished turn outlasts a reload, and can still be undone" {
+  tab = open_tab("/")
+  drag(tab, (0.0, 0.0), (-85.0, 0.0))
+  drag(tab, (212.0, 0.0), (212.0, 85.0))
+  tab.reload()
+  expect text_of(tab, "#flicks") == "cells, in 2 flicks" and text_of(tab, "#turned") == "48°"
+  tab.click("Undo")
+  expect text_of(tab, "#area") == "313"
+}
+
+test "an unfinished turn that's damaged gives a clean sheet" {
+  tab = open_tab("/")
+  damaged = each("nonsense", `{"first":[{"place":1,"angle":1,"strength":0}]}`)
+  tab.store(:local, "unfinished", damaged)
+  tab.reload()
+  drag(tab, (0.0, 0.0), (-85.0, 0.0))
+  expect text_of(tab, "#area") == "313"
+}
+
+test "a turn still counts if its tab is closed during its last glide" {
+  set_time_limit(120s)
+  tab = open_tab("/")
+  play_into_last_glide(tab, good_turn)
+  tab.close()
+
+  later = open_tab("/")
+  expect best(later) == "17,357" and later.is_visible("Try again")
+}
+
+test "a saved best that its flicks don't make earns no stars, and can't keep a real one out" {
+  set_time_limit(120s)
+  tab = open_tab("/")
+  tab.store(:local, "bests", `{"by_sheet":{"first":{"area":0,"flicks":[]}}}`)
+  tab.reload()
+  expect trio_stars(tab) == "0 of 3 stars" and best(tab) == ""
+  play(tab, good_turn)
+  expect text_of(tab, "#against-best") == "It's your best on this sheet so far."
+  tab.reload()
+  expect best(tab) == "17,357"
+}
+
+test "saved bests that are damaged don't stop the game" {
+  tab = open_tab("/")
+  tab.store(:local, "bests", each("nonsense", `{"by_sheet":{"first":{"area":0,"flicks":[]}}}`))
+  tab.reload()
+  drag(tab, (0.0, 0.0), (-85.0, 0.0))
+  expect text_of(tab, "#area") == "313"
+}
+
+test "a turn that's saved by an older version of the page is the player's own" {
+  tab = open_tab("/")
+  tab.click("Work on this: Computer")
+  tab.store(:local, "unfinished", `{"first":[{"place":50,"angle":0,"strength":50}]}`)
+  tab.reload()
+  expect text_of(tab, "#area") == "313" and not is_borrowed(tab)
+}
+
+test "a borrowed turn whose saved text is damaged is lost, and not made the player's own" {
+  tab = open_tab("/")
+  tab.click("Work on this: Computer")
+  remove_flick(tab, 7)
+  tab.store(:local, "borrowed", each("nonsense", `{"first":{"flicks":[]}}`))
+  tab.reload()
+  expect text_of(tab, "#area") == "0"
 }

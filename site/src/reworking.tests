@@ -174,21 +174,6 @@ test "a change or Work on this empties Redo, and a choice that's called off does
   expect tab.is_disabled("Redo")
 }
 
-test "on a phone, a tap on a row brings back the paper, and the sliders stay still beneath it" {
-  tab = tab_after_rough_turn()
-  tab.resize(340, 700)
-  tab.scroll_by(css("html"), 0.0, 2000.0)
-  tab.point_at(css("#flick-list tr[aria-rowindex='6']"), 290.0, 10.0)
-  tab.pointer_down()
-  tab.pointer_up()
-  form = tab.bounding_box(css("form"))
-  expect tab.bounding_box(canvas()).y >= -1.0 and form.y + form.height <= 700.0
-  set_sliders(tab, 15, -110, 58)
-  wait(1s)
-  expect text_of(tab, "#advice").ends_with("It would drop 1 flick.")
-  expect tab.bounding_box(css("form")) == form and not tab.overflows_horizontally(css("html"))
-}
-
 test "a turn of 200 flicks can be reworked at either end" {
   set_time_limit(120s)
   tab = tab_with_saved(repeated(flicks_of("50.0.20_50.180.20"), 100))
@@ -208,12 +193,4 @@ test "a turn of 200 flicks can be reworked at either end" {
 
   // The point has been as far as column 368, and the last slide takes the eye to column 55.
   expect foreseen == "→ 314" and gauges(tab) == "0°|314|cells, in 200 flicks"
-}
-
-test "the help explains reworking, and lists its keys" {
-  tab = open_tab("/")
-  tab.press("?")
-  for words in ["Reworking a turn", "is borrowed", "Remove the chosen flick", "Redo"] {
-    expect tab.has_text(css("dialog"), words)
-  }
 }

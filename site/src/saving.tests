@@ -1,6 +1,12 @@
+// What the page saves, in one tab or several, and what it says when it can't.
 import random
 import test_tabs { BrowserTab, css, open_tab, wait }
-import ./helpers { canvas, dial, gauges, replace_flick, sheet, text_of, two_turns }
+import ./helpers {
+  canvas, dial, gauges, is_borrowed, play, play_up_to_last, replace_flick, sheet, tab_with_saved,
+  text_of, trio_stars, two_turns,
+}
+import ./rules/computer
+import ./rules/helpers as rules { better_turn, good_turn }
 
 with test_tabs
 
@@ -100,4 +106,101 @@ test "reworking a complete borrowed turn that can't be saved brings up no second
   tab.click("Undo")
   replace_flick(tab, 1, 81, -39, 46)
   expect warnings(tab).size == 2
+}
+
+test "whatever has been done, each sheet is the same after a reload" {
+  set_time_limit(120s)
+  var rng = random.new(each(0..4))
+  (tab, onlooker) = (open_tab("/"), open_tab("/"))
+  onlooker.set_frame_rate(10)
+  tab.set_frame_rate(10)
+  for _ in 0..14 {
+    match rng.below(9) {
+      0 => tab.press("u")
+      1 => tab.press("c")
+      2 => tab.click(sheet("Trio"))
+      3 => tab.click(sheet("Gate"))
+      4 => tab.press("f")
+      5 => tab.click("Show me")
+      else => {
+        tab.press("escape")
+        dial(tab, rng.below(101), rng.below(361) - 180, 10 + rng.below(25))
+      }
+    }
+  }
+
+  // The player lets any glide end. The onlooker mustn't save its clean sheets by looking at them.
+  for looking in [tab, onlooker] {
+    for title in ["Gate", "Trio"] {
+      looking.click(sheet(title))
+      wait(2s)
+    }
+  }
+
+  before = two_turns(tab)
+  tab.reload()
+  expect two_turns(tab) == before
+}
+
+test "two tabs keep each other's sheets, and on the same sheet the later change is kept" {
+  (one, other) = (open_tab("/"), open_tab("/"))
+  dial(one, 100, -90, 40)
+  dial(other, 50, 0, 50)
+  one.click(sheet("Gate"))
+  dial(one, 50, 0, 40)
+  other.reload()
+  expect two_turns(other) == ["0°|273|cells, in 1 flick", "0°|313|cells, in 1 flick"]
+}
+
+test "a tab that only reopens a borrowed turn doesn't save it over another tab's turn" {
+  one = open_tab("/")
+  one.click("Work on this: Computer")
+  onlooker = open_tab("/")
+  expect is_borrowed(onlooker)
+  one.click("Clean sheet")
+  dial(one, 50, 0, 50)
+  one.reload()
+  expect text_of(one, "#area") == "313" and not is_borrowed(one)
+}
+
+test "coming back to a complete turn doesn't erase what another tab has saved since" {
+  one = tab_with_saved(computer.turn(:first))
+  other = open_tab("/")
+  dial(other, 50, 0, 50)
+  for title in ["Gate", "Trio"] { one.click(sheet(title)) }
+  other.reload()
+  expect text_of(other, "#area") == "313"
+}
+
+test "a best outlasts a reload, and only a smaller blot replaces it" {
+  set_time_limit(120s)
+  tab = open_tab("/")
+  play(tab, good_turn)
+  tab.reload()
+  expect trio_stars(tab) == "3 of 3 stars"
+  play(tab, better_turn)
+  expect text_of(tab, "#against-best") == "It's your best on this sheet, by 1,202 cells."
+  tab.click("Try again")
+  play(tab, good_turn)
+  expect text_of(tab, "#against-best") == "Your best has 1,202 cells fewer."
+}
+
+test "when two tabs finish at about the same time, the smaller blot is kept" {
+  set_time_limit(120s)
+  (one, other) = (open_tab("/"), open_tab("/"))
+  play_up_to_last(one, better_turn)
+  play_up_to_last(other, good_turn)
+  one.click("Flick")
+  other.click("Flick")
+  wait(2s)
+  expect text_of(one, "#against-best").starts_with("It's your best")
+  expect text_of(other, "#against-best") == "Your best has 1,202 cells fewer."
+}
+
+test "a turn is still measured when it can't be saved" {
+  set_time_limit(120s)
+  tab = open_tab("/")
+  tab.set_storage_full(true)
+  play(tab, good_turn)
+  expect tab.is_visible("Try again") and text_of(tab, "#area") == "17,357"
 }

@@ -1,7 +1,7 @@
-// The page on touch screens, where a swipe on the paper never scrolls.
+// The page on screens of each size. On a touch screen, a swipe on the paper never scrolls.
 import random
-import test_tabs { BoundingBox, BrowserTab, css, open_blank_tab, wait }
-import ./helpers { canvas, rough_link, set_sliders, store_turn }
+import test_tabs { BoundingBox, BrowserTab, css, open_blank_tab, open_tab, wait }
+import ./helpers { canvas, rough_link, set_sliders, store_turn, tab_after_rough_turn, text_of }
 import ./rules/helpers as rules { flicks_of, repeated }
 
 with test_tabs
@@ -154,4 +154,28 @@ test "the widest forecast stays within the gauges on a small screen" {
     phone.tab.resize(width, height)
     expect not phone.tab.overflows_horizontally(css("html, .gauges, .figure"))
   }
+}
+
+test "the whole paper is on the screen, and nothing runs off the side" {
+  (width, height) = each((340, 640), (667, 375), (820, 1180), (1024, 700), (1920, 1080))
+  tab = open_tab("/")
+  tab.resize(width, height)
+  paper = tab.bounding_box(canvas())
+  expect (paper.width - paper.height).abs() < 1.0 and paper.y + paper.height <= F64(height)
+  expect not tab.overflows_horizontally(css("html"))
+}
+
+test "on a phone, a tap on a row brings back the paper, and the sliders stay still beneath it" {
+  tab = tab_after_rough_turn()
+  tab.resize(340, 700)
+  tab.scroll_by(css("html"), 0.0, 2000.0)
+  tab.point_at(css("#flick-list tr[aria-rowindex='6']"), 290.0, 10.0)
+  tab.pointer_down()
+  tab.pointer_up()
+  form = tab.bounding_box(css("form"))
+  expect tab.bounding_box(canvas()).y >= -1.0 and form.y + form.height <= 700.0
+  set_sliders(tab, 15, -110, 58)
+  wait(1s)
+  expect text_of(tab, "#advice").ends_with("It would drop 1 flick.")
+  expect tab.bounding_box(css("form")) == form and not tab.overflows_horizontally(css("html"))
 }

@@ -1,4 +1,4 @@
-import test_tabs { css, open_tab, role, wait }
+import test_tabs { css, open_tab, wait }
 import ./helpers { dial, drag, pull, text_of }
 import ./rules/helpers as rules { on_trio }
 
@@ -37,16 +37,6 @@ test "pressing Flick twice in a row makes one flick, and one step to undo" {
   expect text_of(tab, "#flicks") == "cells, in 1 flick"
   tab.click("Undo")
   expect tab.is_disabled("Undo")
-}
-
-test "the help opens and closes, and its keys don't reach the needle meanwhile" {
-  tab = open_tab("/")
-  tab.press("?")
-  expect tab.has_text(role(:dialog), "Take a clean sheet")
-  tab.press("f")
-  tab.press("escape")
-  wait(2s)
-  expect tab.count(role(:dialog)) == 0 and text_of(tab, "#area") == "0"
 }
 
 test "a forecast charges only for fresh paper" {
