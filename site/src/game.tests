@@ -1,8 +1,9 @@
 import test_tabs { css, open_tab, wait }
 import ./helpers {
-  best, color_at, dial, drag, is_inked, play_into_last_glide, pull, sheet, text_of, trio_stars,
+  best, color_at, dial, drag, gauges, is_inked, opening, play_into_last_glide, pull, sheet,
+  tab_with_saved, text_of, trio_stars,
 }
-import ./rules/helpers as rules { good_turn }
+import ./rules/helpers as rules { flicks_of, good_turn, repeated, rough_turn }
 
 with test_tabs
 
@@ -113,4 +114,31 @@ test "a turn that's put aside in its last glide counts when it ends, and only on
   expect text_of(tab, "#area") == "17,357" and best(tab) == "17,357"
   tab.click(sheet("Gate"))
   expect best(tab) == "" and trio_stars(tab) == "3 of 3 stars"
+}
+
+test "Undo goes back exactly 100 steps, and a reload gives it more and empties Redo" {
+  set_time_limit(120s)
+  tab = tab_with_saved(repeated(flicks_of("50.0.20_50.180.20"), 60))
+  for _ in 0..99 { tab.press("u") }
+  tab.click("Undo")
+  expect gauges(tab) == "0°|219|cells, in 20 flicks"
+  expect tab.is_disabled("Undo") and tab.is_enabled("Redo")
+  tab.reload()
+  expect gauges(tab) == "0°|219|cells, in 20 flicks"
+  expect tab.is_enabled("Undo") and tab.is_disabled("Redo")
+}
+
+test "a last flick that's undone in its glide sets no best until it's redone" {
+  set_time_limit(120s)
+  tab = open_tab("/")
+  play_into_last_glide(tab, rough_turn)
+  tab.click("Undo")
+  wait(2s)
+  expect gauges(tab) == opening and best(tab) == ""
+  tab.click("Redo")
+  expect text_of(tab, "#advice").starts_with("Gliding") and best(tab) == ""
+  wait(2s)
+  expect text_of(tab, ".stamp b") == "18,876" and best(tab) == "18,876"
+  tab.reload()
+  expect gauges(tab) == "0°|0|cells, in 0 flicks" and best(tab) == "18,876"
 }

@@ -3,7 +3,7 @@ import random
 import test_tabs { BrowserTab, css, open_tab, wait }
 import ./helpers {
   best, dial, drag, gauges, is_borrowed, opening, play, play_into_last_glide, point, remove_flick,
-  sheet, store_turn, tab_with_saved, text_of, trio_stars,
+  replace_flick, rough_link, sheet, store_turn, tab_with_saved, text_of, trio_stars,
 }
 import ./rules/attempt { Attempt }
 import ./rules/computer
@@ -176,4 +176,22 @@ test "a borrowed turn whose saved text is damaged is lost, and not made the play
   tab.store(:local, "borrowed", each("nonsense", `{"first":{"flicks":[]}}`))
   tab.reload()
   expect text_of(tab, "#area") == "0"
+}
+
+test "a borrowed turn that's left in its last glide reopens as the best, and is still borrowed" {
+  set_time_limit(120s)
+  tab = open_tab(rough_link)
+  tab.set_frame_rate(10)
+  tab.click("Work on this")
+  remove_flick(tab, 6)
+  replace_flick(tab, 4, 90, 10, 38)
+  play_into_last_glide(tab, rough_turn[5..])
+  expect best(tab) == ""
+  tab.visit("/")
+  for _ in 0..2 {
+    expect text_of(tab, ".stamp b") == "18,103" and best(tab) == "18,103"
+    expect text_of(tab, "#borrowed")
+      == "This turn was borrowed at 18,876 cells, and beats that by 773."
+    tab.reload()
+  }
 }

@@ -3,7 +3,7 @@ import ./helpers {
   best, canvas, dial, gauges, in_pixels, is_inked, listed, play, pull, replace_flick, set_sliders,
   sheet, tab_after_rough_turn, tab_with_saved, text_of,
 }
-import ./rules/helpers as rules { flicks_of, repeated }
+import ./rules/helpers as rules { flicks_of, repeated, rough_turn }
 
 with test_tabs
 
@@ -193,4 +193,24 @@ test "a turn of 200 flicks can be reworked at either end" {
 
   // The point has been as far as column 368, and the last slide takes the eye to column 55.
   expect foreseen == "→ 314" and gauges(tab) == "0°|314|cells, in 200 flicks"
+}
+
+test "the sliders forget a removed flick's new aim, and keep that of one that's replaced" {
+  set_time_limit(120s)
+  tab = open_tab("/")
+  play(tab, rough_turn[..5])
+  tab.click("Rework flick 4")
+  tab.type("Strength", "38")
+  tab.click("Remove")
+  expect text_of(tab, "#area, #flicks") == "16,243|cells, in 4 flicks"
+  expect text_of(tab, ".amount") == "20%|-10°|30%"
+
+  tab.click("Undo")
+  tab.click("Rework flick 4")
+  expect text_of(tab, ".amount") == "90%|10°|40%"
+  tab.type("Strength", "38")
+  tab.click("Replace")
+  wait(1s)
+  expect text_of(tab, "#area") == "16,831" and text_of(tab, ".amount") == "90%|10°|38%"
+  expect text_of(tab, "#next-turned, #next-area") == ""
 }

@@ -2,8 +2,8 @@
 import random
 import test_tabs { BrowserTab, css, open_tab, wait }
 import ./helpers {
-  canvas, dial, gauges, is_borrowed, play, play_up_to_last, replace_flick, sheet, tab_with_saved,
-  text_of, trio_stars, two_turns,
+  canvas, dial, gauges, is_borrowed, play, play_into_last_glide, play_up_to_last, remove_flick,
+  replace_flick, sheet, tab_with_saved, text_of, trio_stars, two_turns,
 }
 import ./rules/computer
 import ./rules/helpers as rules { better_turn, good_turn }
@@ -30,6 +30,37 @@ test "a turn that can't be saved gets one warning, until a save works" {
   expect warnings(tab).is_empty()
   tab.reload()
   expect gauges(tab) == "110°|15,542|cells, in 3 flicks" and warnings(tab).is_empty()
+}
+
+test "a tab whose save has failed can't save again once another tab has, until it's reloaded" {
+  (first, second) = (open_tab("/"), open_tab("/"))
+  for tab in [first, second] { tab.set_frame_rate(10) }
+  first.set_storage_full(true)
+  dial(first, 20, -90, 55)
+  expect warnings(first) == [warning]
+
+  first.set_storage_full(false)
+  second.click(sheet("Gate"))
+  dial(second, 20, -90, 55)
+  expect warnings(second).is_empty()
+  dial(first, 10, -170, 35)
+  expect text_of(first, "#area") == "14,126" and warnings(first) == [warning]
+
+  first.reload()
+  expect warnings(first).is_empty()
+  expect two_turns(first) == ["34°|6,743|cells, in 1 flick", "0°|0|cells, in 0 flicks"]
+}
+
+test "a borrowed turn that glides to its end doesn't erase what another tab saved meanwhile" {
+  (one, other) = (open_tab("/"), open_tab("/"))
+  one.click("Work on this: Computer")
+  remove_flick(one, 7)
+  play_into_last_glide(one, computer.turn(:first)[6..])
+  expect not one.is_visible("Try again")
+  dial(other, 50, 0, 50)
+  expect one.is_visible("Try again")
+  other.reload()
+  expect text_of(other, "#area") == "313" and not is_borrowed(other)
 }
 
 // Changes the turn in one of the ways that a player can.

@@ -1,6 +1,6 @@
 import test_tabs { open_tab, wait }
-import ./helpers { best, play, sheet, text_of }
-import ./rules/helpers as rules { good_turn }
+import ./helpers { best, dial, gauges, play, rough_link, sheet, tab_with_saved, text_of }
+import ./rules/helpers as rules { flicks_of, good_turn, repeated, rough_turn }
 
 with test_tabs
 
@@ -35,4 +35,22 @@ test "a link that was cut short says so, and the game can still be played" {
   tab = open_tab("/?turn=first_21.-85.55_8.-17")
   expect tab.is_visible("That link doesn't hold a whole turn. It may have been cut short.")
   expect tab.is_visible("Flick")
+}
+
+test "a turn of over 200 flicks can be the best, but has no link until it's down to 200" {
+  set_time_limit(120s)
+  tab = tab_with_saved(repeated(flicks_of("50.0.1_50.180.1"), 98) + rough_turn[..5])
+  dial(tab, 15, -110, 55)
+  expect gauges(tab) == "184°|18,876|cells, in 202 flicks" and best(tab) == "18,876"
+  for _ in 0..2 {
+    tab.click("Copy link")
+    expect tab.copied() is none and tab.is_visible("A link can hold only 200 flicks.")
+    for key in ["n", "x"] { tab.press(key) }
+  }
+
+  expect gauges(tab) == "184°|18,876|cells, in 200 flicks"
+  tab.click("Copy link")
+  expect (tab.copied() else "").ends_with(
+    rough_link.replace("first", "first" + "_50.0.1_50.180.1".repeat(97))
+  )
 }
