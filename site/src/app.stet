@@ -13,6 +13,7 @@ import ./help { Help }
 import ./picker { Picker }
 import ./replay
 import ./rules/computer
+import ./saving
 import ./sliders { Sliders }
 import ./sound
 import ./verdict { Stamp, Terms, Verdict }
@@ -71,15 +72,15 @@ fn run(command: Command) {
 
   match command {
     :flick => hand.flick_as_set()
-    :catch_needle => game.catch_needle()
+    :catch_needle => game.make(:catch_needle)
     :previous => flick_list.step_to((game.choice?.at else game.current.flicks.size) - 1)
     :next => flick_list.step_to((game.choice?.at else -1) + 1)
     :insert => hand.set_inserting(not hand.is_inserting)
     :remove => game.change_chosen(:remove)
     :stop => hand.call_off()
-    :undo => game.take_back()
-    :redo => game.bring_back()
-    :clean_sheet => game.start_over()
+    :undo => game.make(:undo)
+    :redo => game.make(:redo)
+    :clean_sheet => game.make(:start_over)
     :help => @shows_help = true
   }
 }
@@ -109,7 +110,7 @@ view Page() {
       <p id="advice" role="status" class.reworking={game.choice is not none}>{@advice}</p>
     </div>
     <div class="panel">
-      if game.is_unsaved { <SaveWarning/> }
+      if saving.has_failed { <SaveWarning/> }
       <Gauges
         shown={replay.shown}
         forecast={if game.choice is none { hand.forecast } else { none }}
@@ -143,13 +144,13 @@ view SaveWarning() {
 
 view Toolbar() {
   <div class="toolbar">
-    <button disabled={replay.is_on or not game.can_undo} on.click={game.take_back()}>
+    <button disabled={replay.is_on or not game.can_undo} on.click={game.make(:undo)}>
       <Icon name={icons.undo_2}/>"Undo"
     </button>
-    <button disabled={replay.is_on or not game.can_redo} on.click={game.bring_back()}>
+    <button disabled={replay.is_on or not game.can_redo} on.click={game.make(:redo)}>
       <Icon name={icons.redo_2}/>"Redo"
     </button>
-    <button disabled={replay.is_on or game.is_clean} on.click={game.start_over()}>
+    <button disabled={replay.is_on or game.is_clean} on.click={game.make(:start_over)}>
       <Icon name={icons.file}/>"Clean sheet"
     </button>
     <button on.click={replay.play(:computer, computer.turn(game.sheet))}>

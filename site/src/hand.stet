@@ -75,7 +75,7 @@ fn position(event: PointerEvent) -> Vector {
 
 pub fn press(event: PointerEvent) {
   if event.button != 0 { return }
-  if @can_catch { return game.catch_needle() }
+  if @can_catch { return game.make(:catch_needle) }
   if @is_pulling or not @can_aim { return }
   begun = Pull.begin(game.at_hand.needle(), position(event), cells_per_pixel(event)) else return
   @grip = Grip { pointer_id: event.id, pull: begun }
@@ -111,7 +111,7 @@ pub fn dial(tap: Flick) {
 
 pub fn flick_as_set() {
   @dialed = @setting
-  if game.choice is none { game.flick(@dialed) } else { game.change_chosen(@change) }
+  if game.choice is none { game.make(:flick(@dialed)) } else { game.change_chosen(@change) }
 }
 
 pub fn choose_flick(at: Int) {

@@ -4,6 +4,7 @@ import ./game
 import ./replay
 import ./rules/score
 import ./rules/sheets { Sheet }
+import ./saving
 import ./verdict { Stars }
 
 pub view Picker() {
@@ -15,7 +16,7 @@ pub view Picker() {
       selected={game.sheet}
       on.select={
         replay.stop()
-        game.choose(value)
+        game.choose_sheet(value)
       }
     >
       view label(sheet) {
@@ -24,7 +25,7 @@ pub view Picker() {
           for i, pin in sheet.pins() key i { <circle cx={pin.x} cy={pin.y} r="12"/> }
         </svg>
         <span>{sheet.title}</span>
-        <Stars earned={game.bests.on(sheet).map(best => score.stars(best.area)) else 0}/>
+        <Stars earned={saving.bests.on(sheet).map(best => score.stars(best.area)) else 0}/>
       }
     </tabs.Tabs>
   </div>

@@ -60,7 +60,7 @@ pub fn stop() {
 
 pub fn work_on(maker: Maker, flicks: List<Flick>) {
   stop()
-  game.work_on(flicks, is_borrowed: maker != :player)
+  game.make(:work_on(flicks, is_borrowed: maker != :player))
   Window.scroll_into_view("paper")
 }
 

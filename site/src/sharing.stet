@@ -13,7 +13,7 @@ task open_link {
   text = router.query("turn") else return
   @received = notation.read(text)
   if @received is some(turn) {
-    game.choose(turn.sheet)
+    game.choose_sheet(turn.sheet)
     replay.play(:friend, turn.flicks)
   } else {
     toasts.show("That link doesn't hold a whole turn. It may have been cut short.", kind: :warning)

@@ -17,9 +17,9 @@ pub view Verdict() {
     }
     if game.dropped > 0 { <p id="dropped">{words.dropped(game.dropped)}</p> }
     <footer>
-      <button class="primary" on.click={game.start_over()}>"Try again"</button>
+      <button class="primary" on.click={game.make(:start_over)}>"Try again"</button>
       if Sheet.all.get(Int(game.sheet) + 1) is some(next) {
-        <button on.click={game.choose(next)}>"Next sheet"</button>
+        <button on.click={game.choose_sheet(next)}>"Next sheet"</button>
       }
       <button on.click={sharing.copy_link()}>"Copy link"</button>
     </footer>
