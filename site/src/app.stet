@@ -12,6 +12,7 @@ import ./hand
 import ./help { Help }
 import ./picker { Picker }
 import ./replay
+import ./reworking
 import ./rules/computer
 import ./saving
 import ./sliders { Sliders }
@@ -23,13 +24,13 @@ import ./yardsticks { Yardsticks }
 live advice = if replay.playing is some(watched) {
   words.commentary(watched.attempt)
 } else if hand.forecast is some(after) {
-  if game.choice is none {
+  if reworking.choice is none {
     words.outlook(game.current, after)
   } else {
     words.outlook_of_change(after, foresight.whole_turn, game.current.blot.area)
   }
-} else if game.choice is some(choice) {
-  words.instruction(choice.at, hand.is_inserting, game.current.was_caught(choice.at))
+} else if reworking.choice is some(choice) {
+  words.instruction(choice.at, choice.is_inserting, game.current.was_caught(choice.at))
 } else {
   words.advice(game.current)
 }
@@ -71,13 +72,16 @@ fn run(command: Command) {
   }
 
   match command {
-    :flick => hand.flick_as_set()
+    :flick => hand.flick_as_aimed()
     :catch_needle => game.make(:catch_needle)
-    :previous => flick_list.step_to((game.choice?.at else game.current.flicks.size) - 1)
-    :next => flick_list.step_to((game.choice?.at else -1) + 1)
-    :insert => hand.set_inserting(not hand.is_inserting)
-    :remove => game.change_chosen(:remove)
-    :stop => hand.call_off()
+    :previous => flick_list.step_to((reworking.choice?.at else game.current.flicks.size) - 1)
+    :next => flick_list.step_to((reworking.choice?.at else -1) + 1)
+    :insert => reworking.set_inserting(reworking.choice?.is_inserting == false)
+    :remove => game.remove_chosen_flick()
+    :stop => {
+      hand.stop_aiming()
+      reworking.call_off()
+    }
     :undo => game.make(:undo)
     :redo => game.make(:redo)
     :clean_sheet => game.make(:start_over)
@@ -107,13 +111,13 @@ view Page() {
         <desk.Paper/>
         if replay.shown.is_complete() { <Stamp area={replay.shown.blot.area}/> }
       </tabs.Panel>
-      <p id="advice" role="status" class.reworking={game.choice is not none}>{@advice}</p>
+      <p id="advice" role="status" class.reworking={reworking.choice is not none}>{@advice}</p>
     </div>
     <div class="panel">
       if saving.has_failed { <SaveWarning/> }
       <Gauges
         shown={replay.shown}
-        forecast={if game.choice is none { hand.forecast } else { none }}
+        forecast={if reworking.choice is none { hand.forecast } else { none }}
         whole_turn={foresight.whole_turn}
       />
       <Toolbar/>

@@ -1,9 +1,9 @@
 // The canvas, which is painted again whenever something on it changes.
 import browser
 import ./foresight
-import ./game
 import ./hand
 import ./replay
+import ./reworking
 import ./rules/flick { Flick }
 import ./rules/outline
 import ./paint/aim
@@ -19,10 +19,10 @@ live edge = outline.of(replay.shown.blot)
 
 live arrow: Flick? = if replay.is_on {
   replay.upcoming
-} else if game.choice is not none and not hand.is_pulling {
-  hand.setting
-} else {
+} else if hand.is_aiming or (reworking.choice is not none and not hand.is_pulling) {
   hand.aim
+} else {
+  none
 }
 
 fn follow_size(canvas: HTMLCanvasElement) {
@@ -84,7 +84,7 @@ pub view Paper() {
     on.pointerdown={hand.press(event)}
     on.pointermove={hand.move(event)}
     on.pointerup={hand.release(event)}
-    on.pointercancel={hand.let_go()}
+    on.pointercancel={hand.drop_needle()}
     on.pointerleave={hand.leave()}
   ></canvas>
 }

@@ -7,6 +7,7 @@ import ./degrees { Degrees }
 import ./game
 import ./hand
 import ./replay
+import ./reworking
 import ./rules/ledger
 
 data Row {
@@ -21,6 +22,11 @@ data Row {
 }
 
 Row is fields.Fields
+
+live can_choose = game.current.is_resting() and not replay.is_on
+
+// The rows read just this, so that moving a slider doesn't draw them all again.
+live chosen_at = reworking.choice?.at
 
 live entries = ledger.of(if replay.is_on { replay.shown } else { game.current })
 live rows = List.filled_by(@entries.size, i => row_of(i + 1, @entries[i]))
@@ -46,13 +52,14 @@ live columns = [
 
 // The keys can ask for a flick that's out of sight, or isn't there.
 pub fn step_to(at: Int) {
-  if not hand.can_choose or not (0 <= at < @rows.size) { return }
+  if not @can_choose or not (0 <= at < @rows.size) { return }
   choose(at)
   show_row(at)
 }
 
 fn choose(at: Int) {
-  hand.choose_flick(at)
+  reworking.choose(game.current, at)
+  hand.stop_aiming()
   Window.focus("slider-Place")
   Window.scroll_into_view("paper")
 }
@@ -95,8 +102,8 @@ pub view FlickList() {
           <button
             class="plain row-link"
             aria-label="Rework flick {row.number}"
-            aria-current={game.choice?.at == row.number - 1}
-            disabled={not hand.can_choose}
+            aria-current={@chosen_at == row.number - 1}
+            disabled={not @can_choose}
             on.click={choose(row.number - 1)}
           >
             <Icon name={icons.pencil}/>"{row.number}"

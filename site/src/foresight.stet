@@ -3,6 +3,7 @@
 import worker
 import ./game
 import ./hand
+import ./reworking
 import ./rules/flick { Flick }
 import ./rules/prospect { Prospect }
 import ./rules/rework
@@ -11,8 +12,8 @@ import ./rules/rework
 const patience = 300ms
 
 // The flicks that the turn would have, while the player aims at a chosen one.
-live wanted: List<Flick>? = if game.choice is some(choice) and hand.aim is not none {
-  rework.changed(game.current.flicks, choice.at, hand.change)
+live wanted: List<Flick>? = if reworking.choice is some(choice) and hand.is_aiming {
+  rework.changed(game.current.flicks, choice.at, choice.change(hand.aim))
 } else {
   none
 }

@@ -1,19 +1,14 @@
 // The sheet that's on the desk, and the player's attempt at it.
 import ./frames
+import ./reworking
 import ./rules/attempt { Attempt }
-import ./rules/flick { Flick }
-import ./rules/rework { Change }
 import ./rules/sheets { Sheet }
 import ./rules/work { Move, Work }
 import ./saving
 import ./sound
 
-// A flick that's being reworked, and the attempt as it stood just before that flick.
-pub data Choice { at: Int, tap: Flick, before: Attempt }
-
 pub var sheet = Sheet.first
 var work = saving.reopen(Sheet.first)
-pub var choice: Choice? = none
 
 // The other sheets wait here as they were left.
 var put_aside = Map<Sheet, Work>()
@@ -26,20 +21,21 @@ pub live is_clean = @work.is_clean()
 pub live best = saving.bests.on(@sheet)
 
 // The attempt whose needle the player aims at.
-pub live at_hand: Attempt = if @choice is some(choice) { choice.before } else { @current }
+pub live at_hand: Attempt = if reworking.choice is some(choice) { choice.before } else { @current }
 
 // Neither Undo nor a change of sheets may leave an attempt among another sheet's pins.
 tested claim @current.pins == @sheet.pins()
 
 // Nor may a choice outlast the turn that it was made in.
-tested claim if @choice is some(choice) {
-  @current.is_resting() and @current.flicks[..=choice.at] == choice.before.flicks + [choice.tap]
+tested claim if reworking.choice is some(choice) {
+  @current.is_resting()
+    and @current.flicks[..=choice.at] == choice.before.flicks + [choice.original]
 }
 
 // Every move comes through here, so none goes unsaved or leaves a flick chosen.
 pub fn make(move: Move) {
   if not @work.make(move) { return }
-  call_off()
+  reworking.call_off()
   if move.is_play() {
     if not @current.is_complete() { sound.tap() }
     finish_if_complete()
@@ -48,18 +44,12 @@ pub fn make(move: Move) {
   saving.save_turn(@sheet, @current)
 }
 
-pub fn choose_flick(at: Int) {
-  @choice = Choice { at, tap: @current.flicks[at], before: rework.before(@current, at) }
-}
-
-pub fn call_off() { @choice = none }
-
-pub fn change_chosen(change: Change) {
-  if @choice is some(choice) { make(:change(choice.at, change)) }
+pub fn remove_chosen_flick() {
+  if reworking.choice is some(choice) { make(:change(choice.at, :remove)) }
 }
 
 pub fn choose_sheet(chosen: Sheet) {
-  call_off()
+  reworking.call_off()
   @put_aside[@sheet] = @work
   @sheet = chosen
   if @put_aside.swap_remove(chosen) is some(left) {

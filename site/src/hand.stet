@@ -1,11 +1,11 @@
-// What the player is doing with the pointer and the sliders.
+// How the player aims a flick, by pulling the needle or by setting the sliders.
 import browser
-import ./rules/flick { Flick, Place }
 import ./game
 import ./replay
+import ./reworking
+import ./rules/flick { Flick, Place }
 import ./rules/paper
 import ./rules/pull { Pull }
-import ./rules/rework { Change }
 import ./rules/vector { Vector }
 
 // Only the pointer that took hold of the needle can move it or let it go.
@@ -14,15 +14,11 @@ data Grip { pointer_id: Int, pull: Pull }
 var grip: Grip? = none
 var hovered: Place? = none
 
-// The sliders keep the last flick that was made, so that it can be undone and adjusted.
+// What the sliders are set to while no flick is chosen. They keep the last flick that was made, so
+// that it can be undone and adjusted.
 var dialed = Flick { place: 100, angle: -90, strength: 50 }
 var is_dialing = false
 
-// While a flick is chosen, the sliders set this instead, so that calling it off puts them back.
-var trial: Flick? = none
-pub var is_inserting = false
-
-pub live can_choose = game.current.is_resting() and not replay.is_on
 pub live can_aim = game.at_hand.can_flick() and not replay.is_on
 live can_catch = not game.current.is_resting() and not replay.is_on
 pub live is_pulling = @grip is not none
@@ -36,36 +32,16 @@ pub live touched: Place? = if @grip is some(held) {
   none
 }
 
-// The flick that's being lined up.
-pub live aim: Flick? = if @grip is some(held) {
-  held.pull.flick(game.at_hand.needle())
-} else if @is_dialing and @can_aim {
-  @on_sliders
-} else {
-  none
-}
+// This is none until a pull has gone far enough to make a flick.
+live pulled: Flick? = @grip?.pull.flick(game.at_hand.needle())
 
-// What the sliders show, during a pull and otherwise.
-pub live setting = @aim else @on_sliders
+// The flick that the sliders show, and that letting go, F or their button would make.
+pub live aim: Flick = @pulled else reworking.choice?.dialed else @dialed
 
-// The sliders set a new flick, so they never take over a chosen one's catch.
-live on_sliders: Flick = if game.choice is some(choice) {
-  @trial else Flick { ..choice.tap, caught_after: none }
-} else {
-  @dialed
-}
+// Whether the player is lining that flick up, and so is shown its forecast.
+pub live is_aiming = @pulled is not none or (@is_dialing and @can_aim)
 
-// What letting go, or pressing the sliders' button, would do to the chosen flick. Until the player
-// aims, there's no forecast to warn of a lost catch, so the flick is replaced by itself.
-pub live change: Change = if @is_inserting {
-  :insert(@setting)
-} else if game.choice is some(choice) and @aim is none and @trial is none {
-  :replace(choice.tap)
-} else {
-  :replace(@setting)
-}
-
-pub live forecast = @aim.map(tap => game.at_hand.after(tap))
+pub live forecast = if @is_aiming { some(game.at_hand.after(@aim)) } else { none }
 
 fn cells_per_pixel(event: PointerEvent) -> F64 { F64(paper.cells_across) / event.width }
 
@@ -88,7 +64,7 @@ fn is_held_down(event: PointerEvent) -> Bool {
 
 pub fn move(event: PointerEvent) {
   // A button that's released over the browser's menu is never reported.
-  if @grip?.pointer_id == event.id and not is_held_down(event) { let_go() }
+  if @grip?.pointer_id == event.id and not is_held_down(event) { drop_needle() }
 
   if edit @grip is some(held) {
     if held.pointer_id == event.id { held.pull.move_to(position(event), cells_per_pixel(event)) }
@@ -99,66 +75,61 @@ pub fn move(event: PointerEvent) {
 
 pub fn release(event: PointerEvent) {
   if @grip?.pointer_id != event.id { return }
-  if @aim is not none { flick_as_set() }
-  let_go()
-}
-
-pub fn dial(tap: Flick) {
-  let_go()
-  if game.choice is none { @dialed = tap } else { @trial = tap }
-  @is_dialing = true
-}
-
-pub fn flick_as_set() {
-  @dialed = @setting
-  if game.choice is none { game.make(:flick(@dialed)) } else { game.change_chosen(@change) }
-}
-
-pub fn choose_flick(at: Int) {
-  if not @can_choose { return }
-  game.choose_flick(at)
-  stop_aiming()
-  (@trial, @is_inserting) = (none, false)
-}
-
-pub fn set_inserting(is_inserting: Bool) { @is_inserting = is_inserting }
-
-fn stop_aiming() {
-  let_go()
-  @is_dialing = false
-}
-
-pub fn call_off() {
-  stop_aiming()
-  game.call_off()
+  if @is_aiming { flick_as_aimed() }
+  drop_needle()
 }
 
 pub fn leave() { @hovered = none }
 
-// Drops the needle without flicking it.
-pub fn let_go() {
+// A flick that's aimed is a new one, so it never takes over a chosen flick's catch.
+pub fn dial(tap: Flick) {
+  drop_needle()
+  if reworking.choice is none { @dialed = tap } else { reworking.set_dialed(tap.uncaught()) }
+  @is_dialing = true
+}
+
+pub fn flick_as_aimed() {
+  tap = @aim
+  @dialed = tap.uncaught()
+  if reworking.choice is some(choice) {
+    game.make(:change(choice.at, choice.change(tap)))
+  } else {
+    game.make(:flick(tap))
+  }
+}
+
+// Ends a pull without a flick. It's for when the pointer is done or lost, and leaves any aim that
+// was taken with the sliders.
+pub fn drop_needle() {
   @grip = none
   @hovered = none
 }
 
+// Ends either kind of aim, and so its forecast. It's for when the player gives that aim up, and
+// leaves any flick chosen. `reworking.call_off` ends the choice, and the aim then ends by itself.
+pub fn stop_aiming() {
+  drop_needle()
+  @is_dialing = false
+}
+
 // A button that's released in another window may never be reported.
-task let_go_on_blur {
+task drop_needle_on_blur {
   loop {
     await Window.wait_for(["blur"])
-    let_go()
+    drop_needle()
   }
 }
 
 // A key or another finger can change the sheet in the middle of a pull.
-task let_go_when_the_needle_changes {
+task drop_needle_when_it_changes {
   restart on game.sheet, game.current.flicks, replay.is_on
 
-  let_go()
+  drop_needle()
 }
 
 // However a choice ends, the aim that was taken for it ends too.
 task stop_aiming_after_a_choice {
-  run while game.choice is none
+  run while reworking.choice is none
 
   stop_aiming()
 }

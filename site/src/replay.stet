@@ -1,6 +1,7 @@
 // Plays a finished turn back on the paper. The player's own attempt waits, untouched.
 import ./frames
 import ./game
+import ./reworking
 import ./rules/attempt { Attempt }
 import ./rules/flick { Flick }
 import ./sound
@@ -33,7 +34,7 @@ pub live upcoming: Flick? = if @playing is some(replay) and replay.attempt.is_re
 pub action play(maker: Maker, flicks: List<Flick>) {
   restart if running
 
-  game.call_off()
+  reworking.call_off()
   @playing = Replay { maker, flicks, attempt: Attempt(game.sheet.pins()) }
   Window.scroll_into_view("paper")
   for tap in flicks {

@@ -1,43 +1,42 @@
 // Another way to flick, for fine adjustments and for the keyboard.
 import ./game
 import ./hand
+import ./reworking
 import ./rules/flick { Flick }
 
 pub view Sliders() {
-  live tap = hand.setting
-
-  <form aria-label="Aim with sliders" on.submit={hand.flick_as_set()}>
+  <form aria-label="Aim with sliders" on.submit={hand.flick_as_aimed()}>
     <Slider
       label="Place"
       least={0}
       most={100}
-      amount={@tap.place}
+      amount={hand.aim.place}
       unit="%"
-      on.slide={hand.dial(Flick { ..@tap, place: value })}
+      on.slide={hand.dial(Flick { ..hand.aim, place: value })}
     />
     <Slider
       label="Angle"
       least={-180}
       most={180}
-      amount={@tap.angle}
+      amount={hand.aim.angle}
       unit="°"
-      on.slide={hand.dial(Flick { ..@tap, angle: value })}
+      on.slide={hand.dial(Flick { ..hand.aim, angle: value })}
     />
     <Slider
       label="Strength"
       least={1}
       most={100}
-      amount={@tap.strength}
+      amount={hand.aim.strength}
       unit="%"
-      on.slide={hand.dial(Flick { ..@tap, strength: value })}
+      on.slide={hand.dial(Flick { ..hand.aim, strength: value })}
     />
 
     // These are two buttons, so that a double click on Replace can't make a flick as well.
-    if game.choice is some(choice) {
+    if reworking.choice is some(choice) {
       <button class="primary">
-        if hand.is_inserting { "Insert" } else { "Replace" }
+        if choice.is_inserting { "Insert" } else { "Replace" }
       </button>
-      <Reworking number={choice.at + 1}/>
+      <Reworking number={choice.at + 1} is_inserting={choice.is_inserting}/>
     } else {
       // A button that was really disabled would lose the keyboard's focus at every flick.
       <button class="primary" aria-disabled={not hand.can_aim}>"Flick"</button>
@@ -45,21 +44,21 @@ pub view Sliders() {
   </form>
 }
 
-view Reworking(number: Int) {
+view Reworking(number: Int, is_inserting: Bool) {
   <div class="reworking" role="group" aria-label="Flick {number}">
     for (label, inserts) in [("Replace {number}", false), ("Insert before", true)] key inserts {
       <label>
         <input
           type="radio"
           name="change"
-          checked={hand.is_inserting == inserts}
-          on.change={hand.set_inserting(inserts)}
+          checked={is_inserting == inserts}
+          on.change={reworking.set_inserting(inserts)}
         />
         {label}
       </label>
     }
-    <button type="button" on.click={game.change_chosen(:remove)}>"Remove"</button>
-    <button type="button" on.click={hand.call_off()}>"Cancel"</button>
+    <button type="button" on.click={game.remove_chosen_flick()}>"Remove"</button>
+    <button type="button" on.click={reworking.call_off()}>"Cancel"</button>
   </div>
 }
 

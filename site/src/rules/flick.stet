@@ -15,6 +15,9 @@ pub type Strength = Int where 1 <= it <= 100
 pub data Flick { place: Place, angle: Angle, strength: Strength, caught_after: Size? = none }
 pub Flick is Json
 
+// The same tap, with its whole glide.
+pub fn Flick.uncaught(self) -> Flick { Flick { ..self, caught_after: none } }
+
 // In cells from the needle's center, toward its point.
 pub fn offset_of(place: Place) -> F64 { F64(place - 50) * needle.length / 100.0 }
 
