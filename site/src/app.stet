@@ -23,12 +23,8 @@ import ./yardsticks { Yardsticks }
 
 live advice = if replay.playing is some(watched) {
   words.commentary(watched.attempt)
-} else if hand.forecast is some(after) {
-  if reworking.choice is none {
-    words.outlook(game.current, after)
-  } else {
-    words.outlook_of_change(after, foresight.whole_turn, game.current.blot.area)
-  }
+} else if foresight.forecast is some(forecast) {
+  words.outlook(forecast, game.current.blot.area)
 } else if reworking.choice is some(choice) {
   words.instruction(choice.at, choice.is_inserting, game.current.was_caught(choice.at))
 } else {
@@ -115,11 +111,7 @@ view Page() {
     </div>
     <div class="panel">
       if saving.has_failed { <SaveWarning/> }
-      <Gauges
-        shown={replay.shown}
-        forecast={if reworking.choice is none { hand.forecast } else { none }}
-        whole_turn={foresight.whole_turn}
-      />
+      <Gauges shown={replay.shown} forecast={foresight.forecast}/>
       <Toolbar/>
       <Yardsticks area={replay.shown.blot.area}/>
       if replay.playing is some(watched) {

@@ -41,11 +41,10 @@ fn paint(pen: CanvasRenderingContext2D) {
   lying = replay.shown.needle()
   marks.ruling(pen)
   if yardsticks.traced is some(traced) { marks.tracing_tint(pen, traced.edge) }
-  if foresight.whole_turn is some(turn) { aim.whole_turn(pen, turn.edge) }
-  if hand.forecast is some(after) { aim.forecast(pen, after, @edge) }
+  if foresight.forecast is some(forecast) { aim.forecast(pen, forecast, @edge) }
   marks.ink(pen, replay.shown, @edge)
   if yardsticks.traced is some(traced) { marks.tracing_border(pen, traced.edge) }
-  if hand.forecast is some(after) { things.ghost_needle(pen, after.needle()) }
+  if foresight.forecast?.after_flick is some(after) { things.ghost_needle(pen, after.needle) }
   if replay.shown.flicks.is_empty() and hand.can_aim and @arrow is none {
     aim.invitation(pen, lying)
   }
@@ -64,8 +63,7 @@ pub view Paper() {
       hand.touched,
       @arrow,
       yardsticks.traced,
-      hand.forecast,
-      foresight.whole_turn
+      foresight.forecast
 
     await next_draw()
     canvas = document.element("canvas#paper")

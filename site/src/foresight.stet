@@ -1,11 +1,11 @@
-// Forecasts the whole turn that a change would give. That can take longer than a frame, or a second
-// for a long turn, so it's done in a worker while the player goes on aiming.
+// Forecasts the flick that's being aimed. For a change, the later flicks have to be made again too.
+// That can take a second in a long turn, so it's done in a worker while the player goes on aiming.
 import worker
 import ./game
 import ./hand
 import ./reworking
 import ./rules/flick { Flick }
-import ./rules/prospect { Prospect }
+import ./rules/prospect { Forecast, Prospect }
 import ./rules/rework
 
 // A forecast that's behind the aim stays up this long, so that it doesn't flicker during a pull.
@@ -18,9 +18,18 @@ live wanted: List<Flick>? = if reworking.choice is some(choice) and hand.is_aimi
   none
 }
 
+// The worker's latest answer, which may be for an earlier aim.
 var latest: Prospect? = none
 
-pub live whole_turn: Prospect? = if @wanted is none { none } else { @latest }
+live after_flick = prospect.of_attempt(game.at_hand.after(hand.aim))
+
+pub live forecast: Forecast? = if not hand.is_aiming {
+  none
+} else if reworking.choice is none {
+  Forecast.of_next_flick(@after_flick)
+} else {
+  Forecast { is_change: true, after_flick: @after_flick, after_all: @latest }
+}
 
 task keep_up {
   run while @wanted is not none

@@ -6,7 +6,7 @@ import ./rules/helpers as rules { flicks_of }
 
 with test_tabs
 
-fn forecast(tab: BrowserTab) -> Text {
+fn outlook(tab: BrowserTab) -> Text {
   wait(1s)
   text_of(tab, "#advice")
 }
@@ -14,9 +14,9 @@ fn forecast(tab: BrowserTab) -> Text {
 test "the forecast of a change is the whole turn, and it sets no best" {
   tab = tab_after_rough_turn()
   tab.click("Rework flick 4")
-  expect forecast(tab) == "The paper is as it was before flick 4. Aim a flick to replace it."
+  expect outlook(tab) == "The paper is as it was before flick 4. Aim a flick to replace it."
   tab.type("Strength", "38")
-  expect forecast(tab)
+  expect outlook(tab)
     == "The turn would be complete, with 18,103 cells (773 fewer) at 183° clockwise."
   expect text_of(tab, "#next-turned, #next-area") == "→ 183° clockwise|→ 18,103"
   tab.press("escape")
@@ -27,10 +27,10 @@ test "it follows a switch from replacing to inserting, and says what would be dr
   tab = tab_after_rough_turn()
   tab.click("Rework flick 5")
   set_sliders(tab, 15, -110, 58)
-  expect forecast(tab)
+  expect outlook(tab)
     == "The turn would be complete, with 20,935 cells (2,059 more) at 184° clockwise. It would drop 1 flick."
   tab.click("Insert before")
-  expect forecast(tab).ends_with("It would drop 2 flicks.")
+  expect outlook(tab).ends_with("It would drop 2 flicks.")
 }
 
 test "it calls the flick that's being aimed blocked" {
@@ -38,7 +38,7 @@ test "it calls the flick that's being aimed blocked" {
   play(tab, flicks_of("100.-90.60_100.-90.60_100.-90.50"))
   tab.click("Rework flick 3")
   tab.type("Strength", "40")
-  expect forecast(tab)
+  expect outlook(tab)
     == "This flick is blocked. The turn would be unfinished, with 22,522 cells (as now) at 113° counterclockwise."
 }
 
@@ -66,7 +66,7 @@ test "it keeps up with a pull that never pauses, and ends on the last aim" {
   }
 
   expect text_of(tab, "#next-area") != ""
-  expect forecast(tab).contains("18,103")
+  expect outlook(tab).contains("18,103")
 }
 
 test "one flick's forecast is never shown for another" {
@@ -78,5 +78,5 @@ test "one flick's forecast is never shown for another" {
   expect text_of(tab, "#next-area") == ""
   tab.type("Strength", "36")
   expect text_of(tab, "#advice, #next-area") == "Working out the whole turn…"
-  expect not forecast(tab).contains("18,103") and text_of(tab, "#next-area") != ""
+  expect not outlook(tab).contains("18,103") and text_of(tab, "#next-area") != ""
 }

@@ -2,20 +2,17 @@
 import ./degrees { Degrees }
 import ./rules/attempt { Attempt }
 import ./rules/needle { degree }
-import ./rules/prospect { Prospect }
+import ./rules/prospect { Forecast }
 import ./words
 
-// `forecast` is for the next flick, and `whole_turn` for a change to an earlier one.
-pub view Gauges(shown: Attempt, forecast: Attempt?, whole_turn: Prospect?) {
+pub view Gauges(shown: Attempt, forecast: Forecast?) {
   <div class="gauges">
     <Dial rotation={shown.rotation()} is_complete={shown.is_complete()}/>
     <dl>
       <dt>"Turned"</dt>
       <dd class="figure">
         <b id="turned">"{words.degrees(shown.rotation())}°"</b>
-        if forecast is some(after) {
-          <span id="next-turned">"→ "<Degrees rotation={after.rotation()}/></span>
-        } else if whole_turn is some(turn) {
+        if forecast?.after_all is some(turn) {
           <span id="next-turned">"→ "<Degrees rotation={turn.rotation}/></span>
         }
       </dd>
@@ -25,10 +22,8 @@ pub view Gauges(shown: Attempt, forecast: Attempt?, whole_turn: Prospect?) {
       <dt>"Stained"</dt>
       <dd class="figure">
         <b id="area">{shown.blot.area.with_commas()}</b>
-        if forecast is some(after) {
-          <span id="next-area">"+{(after.blot.area - shown.blot.area).with_commas()}"</span>
-        } else if whole_turn is some(turn) {
-          <span id="next-area">"→ {turn.area.with_commas()}"</span>
+        if forecast is some(seen) and words.next_area(seen, shown.blot.area) is some(figure) {
+          <span id="next-area">{figure}</span>
         }
       </dd>
       <dd id="flicks">"cells, in {shown.flicks.size.with_noun("flick", "flicks")}"</dd>

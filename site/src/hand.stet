@@ -41,8 +41,6 @@ pub live aim: Flick = @pulled else reworking.choice?.dialed else @dialed
 // Whether the player is lining that flick up, and so is shown its forecast.
 pub live is_aiming = @pulled is not none or (@is_dialing and @can_aim)
 
-pub live forecast = if @is_aiming { some(game.at_hand.after(@aim)) } else { none }
-
 fn cells_per_pixel(event: PointerEvent) -> F64 { F64(paper.cells_across) / event.width }
 
 fn position(event: PointerEvent) -> Vector {

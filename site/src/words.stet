@@ -1,7 +1,7 @@
 // What the page says about an attempt.
 import ./rules/attempt { Attempt, half_turn, too_far }
 import ./rules/needle { degree }
-import ./rules/prospect { Prospect }
+import ./rules/prospect { Forecast, Prospect }
 import ./rules/score { Best }
 
 // This rounds down, so that 180° is never shown for a needle that's just short of it.
@@ -65,29 +65,36 @@ pub fn dropped(count: Int) -> Text {
   "The turn was complete sooner, so {count.with_noun("flick was", "flicks were")} dropped."
 }
 
-// What a flick that's being lined up would do.
-pub fn outlook(before: Attempt, after: Attempt) -> Text {
-  if is_blocked(after) {
-    return if after.is_complete() {
+// What the flick that's being aimed would do. `area` is the turn's as it stands.
+pub fn outlook(forecast: Forecast, area: Int) -> Text {
+  if forecast.is_change {
+    outlook_of_change(forecast, area)
+  } else {
+    outlook_of_flick(forecast.after_flick, area)
+  }
+}
+
+fn outlook_of_flick(after: Prospect, area: Int) -> Text {
+  if after.is_blocked {
+    return if after.is_complete {
       "This flick is blocked, but it completes the turn."
     } else {
       "This flick is blocked by a pin or the edge."
     }
   }
 
-  if after.is_complete() { return "This flick completes the turn." }
-  if after.rotation().abs() >= too_far { return "This flick leaves the needle too far round." }
-  if after.blot.area == before.blot.area { return "This flick is free." }
+  if after.is_complete { return "This flick completes the turn." }
+  if after.rotation.abs() >= too_far { return "This flick leaves the needle too far round." }
+  if after.area == area { return "This flick is free." }
   "Red shows the fresh paper that this flick will stain."
 }
 
-// What a change would do. `after` is how things would stand after the flick that's being lined up,
-// and `area` is the turn's before the change.
-pub fn outlook_of_change(after: Attempt, whole_turn: Prospect?, area: Int) -> Text {
-  var text: Text = if is_blocked(after) { "This flick is blocked. " } else { "" }
-  turn = whole_turn else return text + "Working out the whole turn…"
+fn outlook_of_change(forecast: Forecast, area: Int) -> Text {
+  var text: Text = if forecast.after_flick.is_blocked { "This flick is blocked. " } else { "" }
+  turn = forecast.after_all else return text + "Working out the whole turn…"
+  difference = apart(turn.area, area, "fewer", "more") else "as now"
   text.add("The turn would be {if turn.is_complete { "complete" } else { "unfinished" }}, ")
-  text.add("with {cells(turn.area)} ({difference(turn.area, area)}) at {degrees(turn.rotation)}°")
+  text.add("with {cells(turn.area)} ({difference}) at {degrees(turn.rotation)}°")
   text.add(if way(turn.rotation) is some(word) { " {word}." } else { "." })
   if turn.dropped > 0 {
     text.add(" It would drop {turn.dropped.with_noun("flick", "flicks")}.")
@@ -96,17 +103,20 @@ pub fn outlook_of_change(after: Attempt, whole_turn: Prospect?, area: Int) -> Te
   text
 }
 
-fn difference(area: Int, other: Int) -> Text {
-  if area == other { return "as now" }
-  "{(area - other).abs().with_commas()} {if area < other { "fewer" } else { "more" }}"
+// The figure beside the Stained gauge, which is what a flick would add or what a change would
+// leave.
+pub fn next_area(forecast: Forecast, area: Int) -> Text? {
+  next = try forecast.after_all?.area
+  if forecast.is_change { "→ {next.with_commas()}" } else { "+{(next - area).with_commas()}" }
 }
 
-fn is_blocked(after: Attempt) -> Bool { after.launches.last()?.is_blocked else false }
-
 // How the ink so far stands against a shape's area.
-pub fn gap(area: Int, other: Int) -> Text {
-  if area == other { return "level" }
-  "{(area - other).abs().with_commas()} {if area < other { "under" } else { "over" }}"
+pub fn gap(area: Int, other: Int) -> Text { apart(area, other, "under", "over") else "level" }
+
+// Returns none if the two areas are the same.
+fn apart(area: Int, other: Int, if_smaller: Str, if_larger: Str) -> Text? {
+  if area == other { return none }
+  "{(area - other).abs().with_commas()} {if area < other { if_smaller } else { if_larger }}"
 }
 
 pub table headline(stars: Int) -> Str {

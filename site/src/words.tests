@@ -23,10 +23,14 @@ test "the advice says how far is left, or how far to come back" {
   expect advice(swung([97])) == "The needle faces backward. The turn is complete."
 }
 
+fn outlook_between(before: Attempt, after: Attempt) -> Text {
+  outlook(Forecast.of_next_flick(prospect.of_attempt(after)), before.blot.area)
+}
+
 test "the outlook tells a finishing flick from one that overshoots, and knows a free one" {
-  expect outlook(swung([]), swung([97])) == "This flick completes the turn."
-  expect outlook(swung([]), swung([100])) == "This flick leaves the needle too far round."
-  expect outlook(swung([60, -50]), swung([60, -50, 5])) == "This flick is free."
+  expect outlook_between(swung([]), swung([97])) == "This flick completes the turn."
+  expect outlook_between(swung([]), swung([100])) == "This flick leaves the needle too far round."
+  expect outlook_between(swung([60, -50]), swung([60, -50, 5])) == "This flick is free."
 }
 
 expect against_shapes(15_708) == "That's 50% less than the circle, and 31% less than the triangle."
@@ -39,7 +43,7 @@ expect against_shapes(23_094) == "That's 26% less than the circle, and the same 
 test "the outlook doesn't call a blocked flick free" {
   slide = Flick { place: 50, angle: 0, strength: 100 }
   at_the_edge = Attempt.replay([], [slide])
-  expect outlook(at_the_edge, at_the_edge.after(slide))
+  expect outlook_between(at_the_edge, at_the_edge.after(slide))
     == "This flick is blocked by a pin or the edge."
 }
 

@@ -1,10 +1,9 @@
 // Paints the flick that's being lined up. All distances are in cells.
 import browser
-import ../rules/attempt { Attempt }
 import ../rules/flick { Flick, Place }
 import ../rules/needle { Needle }
 import ./strokes { circle, face, fill, line, red, stroke }
-import ../rules/outline
+import ../rules/prospect { Forecast }
 import ../rules/pull
 import ../rules/vector { Vector }
 
@@ -30,13 +29,14 @@ pub fn arrow(pen: CanvasRenderingContext2D, lying: Needle, tap: Flick) {
 }
 
 // Tints the fresh paper that a flick would stain. `old_edge` is the outline of the ink so far.
-pub fn forecast(pen: CanvasRenderingContext2D, after: Attempt, old_edge: Str) {
+pub fn forecast(pen: CanvasRenderingContext2D, seen: Forecast, old_edge: Str) {
+  if seen.is_change and seen.after_all is some(turn) { changed_turn(pen, turn.edge) }
   pen.fill_style = "rgb(207 63 34 / 0.24)"
-  pen.fill(Path2D(outline.of(after.blot) + old_edge), :evenodd)
+  pen.fill(Path2D(seen.after_flick.edge + old_edge), :evenodd)
 }
 
-// The shape of the whole turn that a change would give. `edge` is its outline.
-pub fn whole_turn(pen: CanvasRenderingContext2D, edge: Str) {
+// The shape of the turn that a change would give. `edge` is its outline.
+fn changed_turn(pen: CanvasRenderingContext2D, edge: Str) {
   shape = Path2D(edge)
   pen.fill_style = "rgb(207 63 34 / 0.16)"
   pen.fill(shape)
