@@ -7,6 +7,9 @@ import ./paper { Line }
 import ./sweep
 import ./vector { Vector }
 
+// specs/ defines the terms in the claims here, such as `route_of`, and proofs/ has the lemmas.
+part specs/attempt, proofs/attempt
+
 pub const half_turn = 180 * degree
 
 // Nobody could stop on 180° exactly. A needle that's this far past it no longer faces backward.
@@ -14,9 +17,9 @@ pub const too_far = 190 * degree
 
 const start = Needle.at(paper.middle, 0) else panic("the paper is too small for the needle")
 
-// The score, the rotation and the place in the route as a flick was made, whether that flick was
-// blocked, and whether a catch cuts its glide short.
-pub data Launch { area: Int, rotation: Int, reached: Int, is_blocked: Bool, is_caught: Bool }
+// The score, the rotation and the place in the route as a flick was made, and whether it's blocked.
+// `ends_in_catch` says that a catch cuts its glide short, even if the needle hasn't got there yet.
+pub data Launch { area: Int, rotation: Int, reached: Int, is_blocked: Bool, ends_in_catch: Bool }
 
 // The route is every position that the needle has taken, and after `reached`, those that it has
 // yet to take. Frames only decide when it gets to each, so they can't change what's stained.
@@ -61,7 +64,7 @@ pub type Attempt {
   // Each glide began where the earlier ones ended, and is marked if a catch cuts it short.
   claim every i, launch in @launches {
     launch.reached == route_of(@pins, @flicks[..i]).size - 1
-      and launch.is_caught == is_cut_short(@pins, @flicks[..i], @flicks[i])
+      and launch.ends_in_catch == is_cut_short(@pins, @flicks[..i], @flicks[i])
   }
   claim if @launches.last() is some(launch) { launch.reached <= @reached }
   // A needle at rest, whether or not it was caught, doesn't move or stain until it's flicked.
@@ -76,69 +79,6 @@ pub type Attempt {
   }
   // Playing on never makes a borrowed turn the player's own.
   claim every method { @borrowed_area == old @borrowed_area }
-
-// Each flick's glide begins where the one before it ended.
-pub spec fn route_of(pins: [Vector], flicks: [Flick]) -> [Step] {
-  claim result.size > 0
-
-  tap = flicks.last() else return [Step { needle: start, time: 0.0 }]
-  before = route_of(pins, flicks[..flicks.size - 1])
-  before + until_caught(glide.path(before[before.size - 1].needle, tap, pins), tap)
-}
-
-// A glide that ends before its catch is left whole.
-pub spec fn until_caught(whole: [Step], tap: Flick) -> [Step] {
-  if tap.caught_after is some(count) and count < whole.size { whole[..count] } else { whole }
-}
-
-// Whether a flick that's made after the `earlier` ones is caught before its glide would end.
-pub spec fn is_cut_short(pins: [Vector], earlier: [Flick], tap: Flick) -> Bool {
-  before = route_of(pins, earlier)
-  tap.caught_after is some(count)
-    and count < glide.path(before[before.size - 1].needle, tap, pins).size
-}
-
-pub spec fn ends_backward(route: [Step]) -> Bool {
-  route.last() is some(step) and 180_000 <= step.needle.heading.abs() < 190_000
-}
-
-// Whether the turn was still unfinished before each of these flicks.
-pub spec fn is_playable(pins: [Vector], flicks: [Flick]) -> Bool {
-  every count in 0..flicks.size { not ends_backward(route_of(pins, flicks[..count])) }
-}
-
-// Whether the last of these flicks completes a turn.
-pub spec fn is_whole_turn(pins: [Vector], flicks: [Flick]) -> Bool {
-  is_playable(pins, flicks) and ends_backward(route_of(pins, flicks))
-}
-
-pub spec fn is_swept(route: [Step], column: Int, row: Int) -> Bool {
-  any i in 0..route.size - 1 {
-    sweep.crosses(route[i].needle, route[i + 1].needle, column, row)
-  }
-}
-
-pub spec fn area_swept(route: [Step]) -> Int {
-  opaque
-
-  range_list(0, 500 * 500).count(cell => is_swept(route, cell % 500, cell / 500))
-}
-
-// The score and the net rotation once these flicks have been played on a clean sheet.
-pub spec fn area_after(pins: [Vector], flicks: [Flick]) -> Int {
-  area_swept(route_of(pins, flicks))
-}
-
-pub spec fn rotation_after(pins: [Vector], flicks: [Flick]) -> Int {
-  route = route_of(pins, flicks)
-  route[route.size - 1].needle.heading
-}
-
-// How far the needle turns one way along a route. `way` is 1 for clockwise, and -1 for the other.
-pub spec fn turning(route: [Step], way: Int) -> Int {
-  [.., from, to] = route else return 0
-  turning(route[..route.size - 1], way) + max(0, way * (to.needle.heading - from.needle.heading))
-}
 
 pub fn Attempt.new(pins: [Vector], borrowed_area: Int? = none) -> Attempt {
   claim result.is_resting() and result.rotation() == 0 and result.blot.area == 0
@@ -208,7 +148,7 @@ pub fn Attempt.is_resting(self) -> Bool { @reached == @route.size - 1 }
 // Whether the needle has been caught in this flick. A replayed one may still be on its way there.
 pub fn Attempt.was_caught(self, at: Int) -> Bool {
   @launches.get(at) is some(launch)
-    and launch.is_caught
+    and launch.ends_in_catch
     and (@is_resting() or at < @flicks.size - 1)
 }
 
@@ -257,7 +197,7 @@ pub fn Attempt.flick(edit self, tap: Flick) -> Bool {
     rotation: @rotation(),
     reached: @reached,
     is_blocked: glide.is_blocked(@needle(), tap, whole),
-    is_caught: count < whole.size,
+    ends_in_catch: count < whole.size,
   })
 
   @route.extend(whole[..count])
@@ -288,7 +228,7 @@ pub fn Attempt.catch_needle(edit self) -> Bool {
   if @is_resting() { return false }
   last = @flicks.size - 1
   @flicks[last].caught_after = @reached - @launches[last].reached
-  @launches[last].is_caught = true
+  @launches[last].ends_in_catch = true
   @route.truncate(@reached + 1)
   true
 }
@@ -330,86 +270,4 @@ fn Attempt.take_step(edit self) {
   @clockwise += max(0, to.heading - from.heading)
   @counterclockwise += max(0, from.heading - to.heading)
   @reached += 1
-}
-
-// There's no cheap way round. A complete turn has faced every way between forward and backward, to
-// within 3°, and left ink under the whole needle there.
-pub proof fn skips_no_heading(turn: Attempt, heading: Int) {
-  require turn.is_complete() and 0 <= heading <= 180_000
-  claim any i in 0..turn.reached {
-    (turn.route[i].needle.heading.abs() - heading).abs() <= 3_000
-      and sweep.covers(turn.blot, turn.route[i].needle, turn.route[i + 1].needle)
-  }
-
-  comes_near(turn, heading, turn.reached)
-}
-
-proof fn comes_near(turn: Attempt, heading: Int, until: Int) {
-  require 0 < until <= turn.reached and 0 <= heading <= turn.route[until].needle.heading.abs()
-  claim any i in 0..until {
-    (turn.route[i].needle.heading.abs() - heading).abs() <= 3_000
-  }
-
-  if until > 1 and heading <= turn.route[until - 1].needle.heading.abs() {
-    comes_near(turn, heading, until - 1)
-  }
-}
-
-// Two attempts with the same pins and flicks end alike, however they got there. So live play at any
-// frame rate, a forecast and a replay all give the same blot and the same figures.
-pub proof fn same_flicks_end_alike(one: Attempt, other: Attempt) {
-  require identical(one.pins, other.pins) and one.flicks == other.flicks
-  require one.is_resting() and other.is_resting()
-  claim identical(one.route, other.route) and identical(one.blot, other.blot)
-  claim one.clockwise == other.clockwise and one.counterclockwise == other.counterclockwise
-  claim one.is_complete() == other.is_complete()
-
-  blot.same_cells_are_one_blot(one.blot, other.blot)
-}
-
-// Replaying an attempt's flicks gives that attempt again.
-pub proof fn replay_is_faithful(played: Attempt) {
-  require played.is_resting() and Attempt.replay(played.pins, played.flicks) returns _
-
-  spec again = Attempt.replay(played.pins, played.flicks)
-  claim again.flicks == played.flicks and identical(again.route, played.route)
-  claim identical(again.blot, played.blot) and again.is_complete() == played.is_complete()
-
-  same_flicks_end_alike(again, played)
-}
-
-// The route as it was defined before there was catching, with every glide whole.
-spec fn route_left_alone(pins: [Vector], flicks: [Flick]) -> [Step] {
-  claim result.size > 0
-
-  tap = flicks.last() else return [Step { needle: start, time: 0.0 }]
-  before = route_left_alone(pins, flicks[..flicks.size - 1])
-  before + glide.path(before[before.size - 1].needle, tap, pins)
-}
-
-// Catching takes nothing from a turn in which nothing is caught. Its ink and its rotation follow
-// from its route.
-pub proof fn uncaught_glides_are_whole(pins: [Vector], flicks: [Flick]) {
-  require flicks.all(tap => tap.caught_after is none)
-  claim identical(route_of(pins, flicks), route_left_alone(pins, flicks))
-
-  if flicks.size > 0 { uncaught_glides_are_whole(pins, flicks[..flicks.size - 1]) }
-}
-
-// The score depends on nothing but the route.
-pub proof fn score_is_area_swept(played: Attempt) {
-  claim if played.is_resting() { played.blot.area == area_swept(played.route) }
-
-  if not played.is_resting() { return }
-  prove identical(played.route[..=played.reached], played.route)
-}
-
-pub proof fn no_flicks_stain_nothing(pins: [Vector]) { claim area_after(pins, []) == 0 }
-
-// Two replays of the same flicks stop at the same one.
-pub proof fn replays_stop_alike(one: Attempt, other: Attempt, flicks: [Flick]) {
-  require identical(one.pins, other.pins)
-  require one.flicks.is_prefix_of(flicks) and (one.flicks == flicks or one.is_complete())
-  require other.flicks.is_prefix_of(flicks) and (other.flicks == flicks or other.is_complete())
-  claim one.flicks == other.flicks
 }

@@ -46,10 +46,15 @@ fn push(offset: F64, along: F64, across: F64) -> Motion {
 }
 
 // The strength sets the speed of the faster end, so it feels the same wherever the tap lands.
+fn launch_speed(tap: Flick) -> F64 { top_speed * F64(tap.strength) / 100.0 }
+
+// How far an end goes from this speed, if only friction stops it.
+fn stopping_distance(speed: F64) -> F64 { speed * speed / (2.0 * friction) }
+
 fn launch(tap: Flick) -> Motion {
   way = Vector.at_angle(F64(tap.angle).to_radians())
   motion = push(flick.offset_of(tap.place), way.x, way.y)
-  motion * (top_speed * F64(tap.strength) / 100.0 / motion.speed())
+  motion * (launch_speed(tap) / motion.speed())
 }
 
 data Body { center: Vector, radians: F64, velocity: Motion }
@@ -63,7 +68,7 @@ fn Body.shift(edit self, by: Motion) {
 // Goes one stride, or as far as friction lets it, and returns the time that it took.
 fn Body.coast(edit self) -> F64 {
   speed = @velocity.speed()
-  distance = min(stride, speed * speed / (2.0 * friction))
+  distance = min(stride, stopping_distance(speed))
   slower = max(0.0, speed * speed - 2.0 * friction * distance).sqrt()
   @shift(@velocity * (distance / speed))
   @velocity = @velocity * (slower / speed)
@@ -170,8 +175,7 @@ pub fn path(start: Needle, tap: Flick, pins: [Vector]) -> List<Step> {
 // Whether a pin or the edge kept both ends within a cell of `start`, all along a flick's path. A
 // flick that's too gentle to go a cell on open paper hasn't been kept from anything.
 pub fn is_blocked(start: Needle, tap: Flick, steps: [Step]) -> Bool {
-  speed = top_speed * F64(tap.strength) / 100.0
-  speed * speed / (2.0 * friction) >= 1.0 and steps.all(step => {
+  stopping_distance(launch_speed(tap)) >= 1.0 and steps.all(step => {
     is_within_a_cell(start.eye, step.needle.eye)
       and is_within_a_cell(start.point, step.needle.point)
   })

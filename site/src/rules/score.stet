@@ -123,6 +123,11 @@ pub fn Bests.offer(edit self, sheet: Sheet, turn: Attempt) {
     }
   }
 
+  claim every other: Sheet { other == sheet or identical(@on(other), old @on(other)) }
+
+  // The next two follow from the rule above. They name the harms that it's there to prevent, so a
+  // later change to the rule, made alike in the code and in its claim, still can't let those in.
+
   // Nobody is credited with someone else's score, or with a worse one made from it.
   claim if turn.borrowed_area is some(borrowed) and @on(sheet) is some(best) {
     best.area < borrowed or old @on(sheet) == best
@@ -132,8 +137,6 @@ pub fn Bests.offer(edit self, sheet: Sheet, turn: Attempt) {
   claim every other: Sheet {
     if old @on(other) is some(before) { @on(other) is some(after) and after.area <= before.area }
   }
-
-  claim every other: Sheet { other == sheet or identical(@on(other), old @on(other)) }
 
   proof earns_a_best(sheet, turn)
   margin = @on(sheet).map(best => best.area - turn.blot.area)
