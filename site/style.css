@@ -1,4 +1,5 @@
 @import "stet/look";
+@import "./layout.css";
 
 @palette { color: #d9583a; gray: cool }
 
@@ -19,39 +20,23 @@ body {
   background: radial-gradient(circle at 35% 30%, #232b40, var(--desk) 70%) var(--desk);
 }
 
-/* The paper is as large as the window allows, and everything else is in a column beside it. */
-main {
-  display: grid;
-  grid-template:
-    "desk header" auto
-    "desk picker" auto
-    "desk panel" 1fr / minmax(15rem, min(100dvh - 4.75rem, 62rem)) minmax(21rem, 25rem);
-  gap: 0.9rem min(3vw, 2.5rem);
-  place-content: center;
-  min-height: 100dvh;
-  padding: 1.25rem min(2vw, 1.5rem) 0.5rem;
-  background: none;
-}
-
-main > header { grid-area: header; display: grid; grid-template-columns: 1fr auto auto; gap: 0 0.3rem; align-items: center }
-main > header h1 { margin: 0; font-size: 1.85rem; line-height: 1.1; color: var(--paper) }
-main > header p { grid-column: 1 / -1; margin: 0.3rem 0 0; color: var(--quiet) }
+main { background: none }
+main > header { display: grid; grid-template-columns: 1fr auto auto; gap: 0 0.3rem; align-items: center }
+main > header h1 { margin: 0; font-size: var(--title-size); line-height: 1.1; color: var(--paper) }
+main > header p { grid-column: 1 / -1; margin: 0.3rem 0 0; font-size: var(--tagline-size); color: var(--quiet) }
 
 button:not(.primary, .plain, [role="tab"]) { background: var(--raised); box-shadow: inset 0 0 0 1px var(--line) }
 button:not(.primary, .plain, [role="tab"], :disabled):hover { background: var(--line) }
 
-.desk { grid-area: desk; position: sticky; top: 0.5rem; align-self: start }
-.desk [role="tabpanel"] { position: relative; container-type: inline-size; margin: 0; padding: 0 }
+.desk [role="tabpanel"] { position: relative; container-type: inline-size; margin-block: 0; padding: 0 }
 .toolbar { display: flex; flex-wrap: wrap; gap: 0.3rem }
 .toolbar > button { flex: auto; gap: 0.25rem; padding-inline: 0.25rem; font-size: 0.8rem }
-.panel { grid-area: panel; display: flex; flex-direction: column; gap: 1rem }
 
 /* This stays in sight as the page scrolls, but can't leave the panel, so it never covers the paper. */
 #unsaved {
   position: sticky;
   top: 0;
   z-index: 10;
-  order: -2;
   margin: 0;
   padding: 0.4rem 0.7rem;
   border: 1px solid var(--red);
@@ -85,42 +70,7 @@ dialog :is(p, li) { color: inherit }
   place-items: center;
   min-height: 3rem;
   margin: 0;
-  font: italic 1.05rem / 1.25 var(--font-heading);
+  font: italic var(--advice-text) var(--font-heading);
   text-align: center;
   color: var(--paper);
-}
-
-@media (max-width: 40rem), (orientation: portrait) {
-  main {
-    grid-template-columns: minmax(0, calc(100dvh - 4.75rem)) minmax(18.75rem, 1fr);
-    gap: 0.5rem 0.6rem;
-    padding: 0.75rem 0.6rem 0.5rem;
-  }
-
-  main > header h1 { font-size: 1.5rem }
-  main > header p { font-size: 0.82rem }
-
-  /* A third line of forecast mustn't move the sliders under a finger. */
-  #advice.reworking { font-size: 0.85rem; line-height: 1.15 }
-
-  /* A result has to be seen without scrolling past the rest of the panel. */
-  .notice { order: -1 }
-}
-
-/* Long advice mustn't push the paper off the top of a short screen. */
-@media (max-height: 30rem) {
-  #advice { font-size: 0.85rem; line-height: 1.15 }
-}
-
-/* With no room for a column beside the paper, the rest goes above and below it. A swipe on the paper
-   never scrolls, so it has to leave some of the screen free. */
-@media (max-width: 35rem), (orientation: portrait) {
-  main {
-    grid-template: "header" "picker" "desk" "panel" / minmax(0, 38rem);
-    align-content: start;
-    padding-bottom: 2rem;
-  }
-
-  .desk { position: static }
-  .desk [role="tabpanel"] { max-width: max(15rem, 100svh - 13rem); margin-inline: auto }
 }

@@ -11,9 +11,9 @@
 .flick-list :global(:is(th, td)) { height: 1.75rem; padding: 0 0.5rem 0 0; border-color: var(--line) }
 .flick-list :global(th) { font-size: 0.75rem; background: var(--raised); color: var(--quiet) }
 .flick-list :global(td) { background: none }
-.flick-list :global(th:nth-child(5)) { width: 20% }
-.flick-list :global(th:nth-child(6)) { width: 19% }
-.flick-list :global(td:nth-child(5)) { white-space: normal; line-height: 1.05 }
+.flick-list :global(th[aria-label="Cells"]) { width: 20% }
+.flick-list :global(th[aria-label="Turned"]) { width: 19% }
+.flick-list :global(td[data-label="Cells"]) { white-space: normal; line-height: 1.05 }
 .flick-list :global(tr:has([aria-current="true"]) td) { background: var(--ink) }
 .flick-list :global(tr:has(:enabled:not([aria-current="true"])):hover td) { background: var(--raised) }
 button { display: inline-flex; gap: 0.35rem; align-items: center; vertical-align: middle; font-weight: 600 }

@@ -1,5 +1,3 @@
-.picker { grid-area: picker }
-
 .picker :global([role="tablist"]) {
   display: grid;
   grid-template-columns: repeat(5, 1fr);

@@ -1,13 +1,4 @@
-ul {
-  display: grid;
-  grid-auto-columns: minmax(0, 1fr);
-  grid-auto-flow: column;
-  gap: 0.35rem;
-  margin: 0;
-  padding: 0;
-  list-style: none;
-}
-
+ul { margin: 0; padding: 0; list-style: none }
 li { position: relative; display: grid; grid-template: 1fr / 100%; margin: 0 }
 
 .tile {
@@ -34,7 +25,7 @@ button.tile[aria-pressed="true"] { border-color: var(--paper); background: var(-
 svg {
   box-sizing: border-box;
   width: 100%;
-  height: 4.6rem;
+  height: var(--shape-height);
   margin-bottom: 0.2rem;
   padding: 0.3rem;
   border-radius: 0.2rem;
@@ -67,14 +58,3 @@ b { font-size: 0.8rem; color: var(--paper) }
 .gap { margin-inline: -0.3rem; font-size: 0.7rem; white-space: nowrap }
 .over .bar span { background: var(--red) }
 .over .gap { color: var(--red) }
-
-/* A tall window has room for larger pictures, two by two, above the list of flicks. */
-@media (min-width: 40rem) and (min-height: 72rem) and (orientation: landscape) {
-  ul { grid-auto-flow: row; grid-auto-rows: 1fr; grid-template-columns: 1fr 1fr }
-  svg { height: clamp(4.6rem, 50dvh - 30.5rem, 10rem) }
-}
-
-/* On a phone, the sliders come first, so that they're on the screen with the paper. */
-@media (max-width: 40rem), (orientation: portrait) {
-  ul { order: 1 }
-}

@@ -51,7 +51,7 @@ fn shape_of(yardstick: Yardstick) -> Shape? {
 pub view Yardsticks(area: Int) {
   live side = @shapes.filter_map(((_, found)) => found?.side).max() else 0.0
 
-  <ul aria-label="Shapes to beat">
+  <ul class="yardsticks" aria-label="Shapes to beat">
     for (yardstick, made) in @shapes key yardstick {
       <li id="yardstick-{yardstick.name}">
         if made is some(found) {
