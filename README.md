@@ -57,14 +57,12 @@ computer's turn, and pressing a shape's card traces that shape on the paper.
 
 ### Turning and scoring
 
-- The paper is 500 cells square, and the needle is 200 cells long. It stops dead at the edge of the
-  paper, so that no ink goes uncounted.
-- The turn may go either way. It has to end at least 180° round and less than 190°, so a needle that
-  goes further must be brought back.
-- A cell that's partly crossed counts in full. The circle (31,416 cells) and the triangle (23,094)
-  are the exact areas, so following one perfectly would stain 1 or 2% more than it.
-- Finishing earns a star, with a second for beating the circle and a third for the triangle. Neither
-  a replay nor a forecast ever sets a best.
+The paper is 500 cells square, and the needle is 200 cells long. It stops dead at the paper's edge,
+so that no ink goes uncounted. The turn may go either way, and has to end at least 180° round and
+less than 190°, so a needle that goes further must be brought back. Finishing earns a star, with a
+second for beating the circle (31,416 cells) and a third for the triangle (23,094). Those are the
+exact areas, and a cell that's partly crossed counts in full, so following one perfectly would stain
+1 or 2% more than it. Neither a replay nor a forecast ever sets a best.
 
 ### Aiming and catching
 
@@ -73,31 +71,25 @@ computer's turn, and pressing a shape's card traces that shape on the paper.
 - One press of F makes one flick or one change, however long it's held. So a second press just after
   a change makes a flick as well, which one Undo removes.
 - While the player's needle glides, S catches it, and so does a press anywhere on the paper, by touch
-  or with the main button. That press never begins a pull. The needle is then at rest where it was
-  shown, and if it faces backward, the turn is complete.
-- A replay can't be caught, and nor can the player's needle while a replay hides it.
+  or with the main button. That press never begins a pull. The needle rests where it was shown, which
+  may complete the turn. Nothing can be caught during a replay, not even the player's hidden needle.
 - A catch is part of its flick, as the number of steps that the glide had taken. So bests, links,
   replays and saved turns all keep it.
 - A flick that's left in mid-glide, by Undo or a change of sheet, goes on gliding when the player
   comes back to it without a reload, and can be caught like any other.
 
-### The list of flicks
+### Listing and reworking a turn
 
 - The list gives each flick's place, angle and strength, the cells that it added and the net degrees
   after it, and marks it if it was caught or blocked. During a replay, it lists the replay's flicks.
 - Net degrees of 1° or more, in the list or a forecast, have a round arrow for clockwise or
   counterclockwise, which a screen reader gets as the word. A flick's angle keeps its sign instead.
-- A flick is blocked if a pin or the edge keeps both ends from moving a whole cell. That goes by its
-  whole glide, even if it's caught. One with a strength under 5 wouldn't go that far on open paper,
-  so it's never called blocked.
-
-### Reworking a turn
-
+- A flick is blocked if a pin or the edge keeps both ends from moving a whole cell in its whole
+  glide, caught or not. A strength under 5 wouldn't go that far on open paper, so it's never called
+  blocked.
 - While the needle rests, any flick can be chosen, and then replaced, removed, or given a new flick
-  before it. The later flicks are made again, and any that come after the turn is complete are
-  dropped.
-- The forecast of the changed turn follows the aim a little behind. If it takes more than 0.3
-  seconds, the page says that it's working it out.
+  before it. The later flicks are made again, and any after the turn is complete are dropped. The
+  forecast follows the aim a little behind, and after 0.3 seconds says that it's still working.
 - Escape, Cancel, a change of sheet or a replay calls a choice off, and puts the sliders back. Undo,
   Redo, Clean sheet and Work on this call it off too, and then do what they always do.
 - A later flick that was caught is caught again after as many steps. If its glide now ends by then,
@@ -106,16 +98,13 @@ computer's turn, and pressing a shape's card traces that shape on the paper.
   glide to catch, so a caught flick can't be adjusted and stay caught, even if the sliders are moved
   back. Pressing Replace without aiming leaves the flick as it was, with its catch.
 
-### Undo and Redo
+### Undo, borrowing and links
 
 - Undo is free, and goes back up to 100 steps. A flick with its catch is one step, and so is each
-  change, Clean sheet and Work on this. Any new step empties Redo.
-- Undo and Redo bring a turn back as it was, borrowed or not, and never take a best away.
+  change, Clean sheet and Work on this. Any new step empties Redo. Undo and Redo bring a turn back as
+  it was, borrowed or not, and never take a best away.
 - After a reload, Redo is empty, and Undo goes back through the turn's flicks but not to an earlier
   turn. So a reload loses the turn that Work on this replaced, which only Undo brings back.
-
-### Borrowed turns and links
-
 - Work on this puts the player's best, the computer's turn or a friend's in place of the current
   turn. The last two are borrowed, and stay so until a clean sheet or another turn takes their place,
   even if every flick is removed.
@@ -162,7 +151,7 @@ screen is sideways, and above or below it when it's upright.
 - Long turns are heavy. Choosing a flick plays the turn again up to it, and a change plays all of it,
   which on a desktop takes about 30 ms for ten flicks and 0.7 seconds for 200 at full strength. At a
   phone's size and without a GPU, a frame of a glide takes about 75 ms after 200 hard flicks, against
-  16 ms after 30, which makes a catch hard to time. A sheet with 100 steps of Undo holds about 115 MB.
+  16 ms after 30, which makes a catch hard to time. A sheet's 100 steps of Undo hold about 115 MB.
 - A slow connection can hold up the first forecast of a change. Until the worker's script is cached,
   a moving aim asks for it again and again. With a script that took 2 seconds to arrive, two seconds
   of aiming left the forecast 16 seconds behind.
@@ -172,121 +161,99 @@ screen is sideways, and above or below it when it's upright.
 
 ## What's proved
 
-The proofs cover the rules, in site/src/rules/, and `Work.reopen` in game.stet. The physics and the
-rest of the page are only tested, and that includes Undo, Redo, saving, what's drawn, and when each
-rule is used. The proofs don't rule out a panic, such as one from the checks below.
+The proofs hold for every input, and are about the functions in site/src/rules/. How the page uses
+those is only tested. The proofs don't rule out a panic. Two rules are checked on every call, and
+panic if a bug breaks them. One is that no step turns the needle more than 3°, or moves an end more
+than 6 cells across or down, and it's proved that no step escapes that check. The other is that a
+turn which is offered as a sheet's best has that sheet's pins.
 
-Ink:
+**Ink.** The score is always the number of stained cells, and a step that crosses only old ink adds
+nothing to it. A cell has ink on it exactly when the needle has crossed it. The needle counts as a
+line with no width, whose ends move straight from one step of a glide to the next. "Crossed" goes by
+51,201 places along it, at 51,201 moments in each step.
 
-- The score is always the number of stained cells.
-- A cell has ink on it exactly when the needle has crossed it. The needle counts as a line with no
-  width, whose ends move straight from one step of a glide to the next. "Crossed" goes by 51,201
-  places along it, at 51,201 moments in each step.
-- A step that crosses only old ink adds nothing to the score.
+**Turning.** A turn is complete exactly when the needle is at rest, at least 180° and less than 190°
+round from where it began. It has then passed within 3° of every heading from forward to backward,
+and left ink there, which rests on the check of each step. The clockwise and counterclockwise totals
+each count just the turning that went their way, and their difference is the net rotation. The
+needle's ends lie 200 cells apart in the direction of its heading, to within a hundredth of a cell.
+That goes by Stet's `cos` and `sin`, whose values are only tested.
 
-Turning:
+**Flicks and replays.** A flick is refused exactly when the needle is moving or the turn is complete,
+and then changes nothing. Any other glides on from where the needle lies, and each frame moves it as
+far as the time allows, and no further. The same flicks, caught at the same steps and among the same
+pins, always end with the same path, blot and rotation. So the frame rate doesn't change a glide, a
+replay gives what live play gave, and a flick that's left alone gives what was forecast.
 
-- A turn is complete exactly when the needle is at rest, at least 180° and less than 190° round from
-  where it began.
-- The clockwise and counterclockwise totals each count just the turning that went their way. Their
-  difference is always the needle's net rotation.
-- The needle's ends lie 200 cells apart in the direction of its heading, to within a hundredth of a
-  cell. That goes by Stet's `cos` and `sin`, whose values are only tested.
-- A complete turn has passed within 3° of every heading from forward to backward, and left ink
-  there. This rests on the check of each step, below.
+**Catching.** A catch is refused exactly when the needle is at rest, and then changes nothing. Any
+other leaves the needle at rest where it was, with the same ink and rotation. It changes only the
+last flick, and not its place, angle or strength, or whether it's blocked. A needle at rest doesn't
+move or stain until it's flicked. Once a flick has come to rest, the list marks it as caught exactly
+when a catch cut its glide short. In a turn with no catch, every flick glides to its end.
 
-Flicks, forecasts and replays:
+**Reworking.** A changed turn has the old flicks with just that change, and the ink, score and
+rotation of those flicks played on a clean sheet. It loses flicks from its end only if it's complete
+without them, and the number that were dropped is right. The forecast of a change has the outline,
+area, rotation, completeness and dropped flicks that making it gives, though a moving aim may still
+show an earlier forecast. The list has each flick in order, and its cells add up to the score, even
+during a glide. A flick that has come to rest has the cells and the rotation that playing that far
+would give. A borrowed turn remembers the area to beat, through any flick, catch or change.
 
-- A flick is refused exactly when the needle is moving or the turn is complete, and a refused flick
-  changes nothing. Any other glides on from where the needle lies.
-- Each frame moves the needle as far along its glide as the time allows, and no further.
-- The same flicks, caught at the same steps and among the same pins, always end with the same path,
-  blot and rotation. So the frame rate doesn't change a glide, a replay gives what live play gave,
-  and a flick that's left alone gives what was forecast.
+**Reopening and links.** A turn that's made again from its saved flicks is at rest, so a catch can't
+change it. It has just those flicks, unless they go on after it's complete, which the page never
+saves. A link is accepted only if it holds a complete turn of up to 200 flicks on its sheet, and the
+link that's written for such a turn always reads back as that turn.
 
-Catching:
-
-- A catch is refused exactly when the needle is at rest, and then changes nothing. Any other leaves
-  the needle at rest where it was, with the same ink and rotation.
-- A needle at rest doesn't move or stain until it's flicked.
-- A turn that's made again from its saved flicks is at rest, so a catch can't change it. It has just
-  those flicks, unless they go on after it's complete, which the page never saves. Finding the right
-  saved flicks, its steps of Undo and its best are only tested.
-- A catch changes only the last flick, and not its place, angle or strength, or whether it's blocked.
-- Once a flick has come to rest, the list marks it as caught exactly when a catch cut its glide short.
-- In a turn with no catch, every flick glides to its end.
-
-Reworking:
-
-- A changed turn has the old flicks with just that change. It loses flicks from its end only if it's
-  complete without them, and the number that were dropped is right.
-- Its ink, score and rotation are those of its flicks played on a clean sheet.
-- The list has each flick in order, and its cells add up to the score, even during a glide. A flick
-  that has come to rest has the cells and the rotation that playing that far would give.
-- The forecast of a change has the outline, area, rotation, completeness and dropped flicks that
-  making the change gives. While the aim moves, the page may still show an earlier aim's forecast.
-- A borrowed turn remembers the area that it has to beat, through any flick, catch or change.
-
-Links and bests:
-
-- A link is accepted only if it holds a complete turn of up to 200 flicks on its sheet. The link
-  that's written for such a turn always reads back as that turn.
-- When the page hands in a turn, it becomes the sheet's best exactly when it's complete and smaller
-  than any best there. A borrowed turn must also be smaller than the area that it has to beat. The
-  other sheets' bests stay as they were.
-- A best's flicks always make a complete turn on its sheet, and its area is what they stain,
-  whatever was saved in the browser.
-- If the saved bests can be decoded, reading them keeps each one whose flicks still make a complete
-  turn of its area. That's no guard against a change to the physics or the pins, or against an old
-  version of the page.
-- A new best is said to win by the old best's area less its own. Once saved, that figure is taken on
-  trust.
-
-## What's checked as it runs
-
-Only a bug could fail these, so each is a panic.
-
-- No step turns the needle more than 3°, or moves an end more than 6 cells across or down. It's
-  proved that no step gets into a route without meeting that.
-- An attempt that's offered for a sheet has that sheet's pins.
+**Bests.** A turn that's handed in becomes the sheet's best exactly when it's complete and smaller
+than any best there, and if it's borrowed, smaller than its area to beat too. The other sheets' bests
+stay as they were. It's said to win by the old best's area less its own, though once that figure is
+saved, it's taken on trust. Whatever the browser holds, a best's flicks make a complete turn on its
+sheet, and its area is what they stain. If the saved bests can be decoded, reading them keeps each
+one whose flicks still make a complete turn of its area. That's no guard against a change to the
+physics or the pins, or against an old version of the page.
 
 ## What's only tested
 
-- The physics: how far a flick goes, that the needle pivots on pins and never passes through one,
-  that a glide ends within three seconds, that a step moves an end less than 2½ cells, and that
-  known turns still have their recorded areas.
-- That simple slides and swings have the areas that geometry gives, and that the point is left of
-  the eye at every heading that completes a turn.
-- Which flicks are called blocked.
-- How many stars an area earns, and that every sheet can earn three.
-- That the outline encloses as many cells as were counted.
-- That the text which is saved for the bests can be decoded again.
-- The page: gestures, the figures and drawings that it shows, Undo and Redo, saving bests and
-  unfinished or borrowed turns, warning when that fails, replays and links. That includes its giving
-  the rules the right sheet and flicks, handing in each complete turn, marking the right turns as
-  borrowed, and which presses catch the needle. It also includes that Undo, Redo and a reload leave
-  a caught needle at rest, and a borrowed turn borrowed. A saved area to beat is taken on trust.
-- That each figure of degrees has the right direction, and that a held key makes no extra flick.
-- That the paper fits and swipes reach every control, on touch screens of chosen and random sizes.
-  Those are emulated in Chromium, and no real phone has been tried.
-- One script in site/test/ drags with the right and middle buttons, which neither flick nor catch,
-  and loses a release. The other reworks a turn of 200 flicks.
+- The physics is tested for how far a flick goes, and that the needle pivots on pins and never passes
+  through one. A glide has to end within three seconds, a step has to move an end less than 2½ cells,
+  and known turns have to keep their recorded areas.
+- Simple slides and swings are compared with the areas that geometry gives, and the point has to be
+  left of the eye at every heading that completes a turn.
+- Tests check which flicks are called blocked, how many stars an area earns, that every sheet can
+  earn three, that the outline encloses the cells that were counted, and that saved bests decode
+  again.
+- All that the page does is only tested, which includes gestures, keys, what it shows, Undo and Redo,
+  replays, links, saving, and the warning when a save fails. So is its giving the rules the right
+  sheet and flicks, handing in each complete turn, marking the right turns as borrowed, and catching
+  on the right presses. A saved area to beat is taken on trust.
+- Emulated touch screens of chosen and random sizes show that the paper fits, and that swipes reach
+  every control. Two scripts in site/test/ try the other mouse buttons, a lost release and a turn of
+  200 flicks in the built page.
 
 The sounds aren't tested, beyond the Mute button being remembered. Nor is the forecast's fallback for
 a worker that can't be loaded. Speed was measured by hand.
 
 ## The code
 
-- site/src/rules/ has the rules, with no vars or views. Start with attempt.stet. sweep.stet says
-  which cells a step stains, and stretch.stet and near_miss.stet find them. glide.stet is the
-  physics. rework.stet changes a turn, and ledger.stet lists it. The longer proofs are in its proofs/.
-- site/src/paint/ draws on the canvas.
-- The rest of site/src/ is the page. game.stet, hand.stet and replay.stet hold most of its state.
-  foresight.stet forecasts a change in a worker, so that aiming doesn't wait for it.
+    stet run --watch    # serves the page, and builds it again after each edit
+    stet test --scripts # needs Chromium, and takes several minutes
+    stet prove
+    stet release        # writes the site to site/dist
+
+- site/src/rules/ has the rules, with no vars or views. Start with attempt.stet. The terms in its
+  claims are defined in specs/, and the longer proofs are in proofs/. glide.stet is the physics.
+  sweep.stet says which cells a step stains, and stretch.stet and near_miss.stet find them.
+  rework.stet changes a turn, ledger.stet lists it, and work.stet gives it Undo.
+- The rest of site/src/ is the page, which begins at app.stet and draws with paint/. Every move goes
+  through `make` in game.stet, and saving.stet has what the browser keeps. hand.stet holds the aim,
+  reworking.stet the chosen flick, foresight.stet the forecast, and replay.stet what's being watched.
+- site/layout.css describes the three layouts, and has every rule that goes by the screen's size.
+- Tests are named for their file or their subject, and the two helpers.tests have what they share.
 
 Bests, links and unfinished turns hold flicks, so a change to the physics or to a sheet's pins
-changes what they draw, and loses any best or link that no longer makes a whole turn. computer.tests
-fails if that happens to the computer's turns, which came from a random search that isn't kept here.
+changes what they draw, and loses any best or link that no longer makes a complete turn.
+computer.tests fails if that happens to the computer's turns, which came from a random search that
+isn't kept here.
 
 The page uses Stet's look, icons, tabs, dialog, toasts, tooltips, shortcuts, extra/undo and, for the
 list of flicks, extra/data_table. The shapes to beat are four picture buttons, and not a table. It
